@@ -1,0 +1,13 @@
+# Notes
+
+## Open questions
+- SPEC.md doesn't say when a count is "too large". Here that's any count that doesn't fit in an Int, which is above 2^63 - 1. Twenty items with no groups can be counted, and twenty-one can't.
+
+## Rules that must always hold
+1. No ordering that I'm given splits a group that was accepted.
+2. Every ordering has each of my items exactly once.
+3. No ordering is lost: if it keeps all the accepted groups together, the tree allows it.
+4. My group is refused only if no ordering could keep it together along with the accepted ones.
+5. A refusal leaves the tree as it was.
+6. A count is exact, or I'm told that it's too large.
+7. The list has every allowed ordering, and has none twice.
