@@ -1,0 +1,45 @@
+// The tree itself. It knows each item only by its number, which is its position in the user's list.
+
+// A branch never changes once it's built, so a rewritten tree shares the parts that it didn't
+// touch.
+pub type Node = item(Size) | branch(Frozen<Branch>)
+
+// These are the P-nodes and the Q-nodes of the literature.
+pub type Kind = any_order | reversible
+
+pub type Branch { pub readonly kind: Kind, pub readonly children: List<Node>, first_item: Size }
+  where children.size >= 2
+
+// Puts some nodes under one branch, or returns the node itself if there's only one.
+//
+// Of the orders that the branch allows, it stores the one with the lowest numbers first. So the
+// tree reads as close to the user's own order as it can, whichever way the groups arrived.
+pub fn join(kind: Kind, take children: List<Node>) -> Node {
+  require children.size > 0
+
+  if children.size == 1 { return children[0] }
+  match kind {
+    :any_order => children.sort_by(child => child.first_item())
+    :reversible => if children[0].first_item() > children[children.size - 1].first_item() {
+      children.reverse()
+    }
+  }
+
+  first_item = children[0].first_item()
+  :branch(Frozen.of(Branch { kind, children, first_item }))
+}
+
+fn Node.first_item(self) -> Size {
+  match self {
+    :item(number) => number
+    :branch(branch) => branch.first_item
+  }
+}
+
+// Appends the node's items, from left to right.
+pub fn Node.add_items_to(self, edit out: List<Size>) {
+  match self {
+    :item(number) => out.push(number)
+    :branch(branch) => for child in branch.children { child.add_items_to(edit out) }
+  }
+}
