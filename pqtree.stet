@@ -4,6 +4,7 @@
 pub module
 
 import ./node { Node, join }
+import ./reduce { reduce }
 
 // There's no root if there are no items.
 pub type PqTree<T: Key + Copy + Owned> { items: Set<T>, root: Node? }
@@ -25,6 +26,34 @@ pub fn PqTree.new(items: [T]) -> PqTree<T> fails DuplicateItem {
   if items.is_empty() { return PqTree { items: distinct, root: none } }
   leaves = List.filled_by(items.size, number => Node.item(number))
   PqTree { items: distinct, root: join(:any_order, leaves) }
+}
+
+// Why a group wasn't added. `conflict` means that no ordering keeps it together along with the
+// groups that were accepted. `unknown_item` has the position in the group of an item that the tree
+// lacks.
+pub type Refusal = conflict | unknown_item(Size)
+
+Refusal is Shown {
+  fn text(self) -> Text {
+    match self {
+      :conflict => "the group can't be kept together along with the earlier groups"
+      :unknown_item(position) => "the group's item at position {position} isn't in the tree"
+    }
+  }
+}
+
+// Requires a group's items to be side by side from now on. Their order in `group` doesn't matter,
+// and nor does naming one twice. A refusal leaves the tree as it was.
+pub fn PqTree.add_group(edit self, group: [T]) fails Refusal {
+  var is_member = List.filled(@items.size, false)
+  for position, item in group {
+    number = @items.position(item) else fail :unknown_item(position)
+    is_member[number] = true
+  }
+
+  root = @root else return
+  reduced = reduce(root, is_member) else fail :conflict
+  @root = reduced
 }
 
 // Returns an ordering that the tree allows. It's the one that comes first in dictionary order,

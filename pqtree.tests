@@ -16,3 +16,66 @@ test "a tree may have one item, or none" {
 test "an item can't be given twice" {
   expect PqTree<Text>.new(["a", "b", "a", "b"]) fails DuplicateItem { position: 2 }
 }
+
+// Each letter is an item, and each word is a group.
+fn tree_of(letters: Str, groups: Str) -> PqTree<Char> {
+  var tree = PqTree<Char>.new(letters.char_list())
+  for group in groups.words() { tree.add_group(group.char_list()) }
+  tree
+}
+
+test "a group that overlaps no other may go anywhere, in any order" {
+  expect tree_of("abcde", "bd").outline() == "(a (b d) c e)"
+  expect tree_of("abcdef", "abcd bc ef").outline() == "((a (b c) d) (e f))"
+}
+
+test "groups that overlap fix an order, up to reversal" {
+  expect tree_of("abcde", "ab bc").outline() == "([a b c] d e)"
+  expect tree_of("abcdef", "abcd cdef").outline() == "[(a b) (c d) (e f)]"
+  expect tree_of("abcdefg", "ab ef bcde").outline() == "([a b (c d) e f] g)"
+}
+
+test "a group turns its neighbors to face it" {
+  expect tree_of("abcdef", "ab bc de ef af").outline() == "[c b a f e d]"
+  expect tree_of("abcdef", "abcd cdef acde").outline() == "[b a (c d) e f]"
+  expect tree_of("abcde", "abcd abc ab ae").outline() == "[d c b a e]"
+}
+
+test "a group that every ordering keeps together changes nothing" {
+  group = each("", "c", "ab", "bab", "abc", "edcba")
+  var tree = tree_of("abcde", "ab bc")
+  tree.add_group(group.char_list())
+  expect tree.outline() == "([a b c] d e)"
+}
+
+test "a group that can't fit is refused, and changes nothing" {
+  (groups, refused) = each(
+    ("ab bc", "ac"),        // The three would have to form a ring.
+    ("ab bc", "bd"),        // b would have three neighbors.
+    ("ab cd ef", "ace"),    // The group would have three ends.
+    ("ab cd abcd", "ace"),  // a and c would both be next to e.
+    ("ab bc cd", "abd"),
+    ("ab bc cd", "ade"),
+  )
+
+  var tree = tree_of("abcdef", groups)
+  before = tree.outline()
+  expect tree.add_group(refused.char_list()) fails :conflict
+  expect tree.outline() == before
+}
+
+test "a group with an unknown item is refused, and changes nothing" {
+  var tree = tree_of("abc", "")
+  expect tree.add_group(['a', 'c', 'z']) fails :unknown_item(2)
+  expect tree.outline() == "(a b c)"
+
+  var empty = tree_of("", "")
+  empty.add_group([])
+  expect empty.add_group(['a']) fails :unknown_item(0)
+}
+
+test "the failures say what went wrong" {
+  expect "{DuplicateItem { position: 2 }}" == "the item at position 2 is already in the list"
+  expect "{Refusal.unknown_item(1)}" == "the group's item at position 1 isn't in the tree"
+  expect "{Refusal.conflict}" == "the group can't be kept together along with the earlier groups"
+}
