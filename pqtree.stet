@@ -4,6 +4,7 @@
 pub module
 
 import ./node { Node, join }
+import ./rank
 import ./reduce { reduce }
 
 // There's no root if there are no items.
@@ -62,6 +63,19 @@ pub fn PqTree.ordering(self) -> List<T> {
   var numbers = List<Size>()
   if @root is some(root) { root.add_items_to(edit numbers) }
   numbers.map(number => @items.key_at(number))
+}
+
+// There are more orderings than an Int can hold.
+pub data TooLarge {}
+
+TooLarge is Shown {
+  fn text(self) -> Text { "there are more than {Int.max_value()} orderings" }
+}
+
+// Returns exactly how many orderings the tree allows. An ordering and its reverse count as two.
+pub fn PqTree.count(self) -> Int fails TooLarge {
+  root = @root else return 1
+  rank.count(root) else fail TooLarge {}
 }
 
 // What a tree looks like, for drawing it or walking it yourself. `any_order` has at least two

@@ -74,7 +74,32 @@ test "a group with an unknown item is refused, and changes nothing" {
   expect empty.add_group(['a']) fails :unknown_item(0)
 }
 
+fn numbers_below(end: Size) -> List<Int> { List.filled_by(end, number => number) }
+
+test "twenty free items can be counted, and twenty-one can't until they're grouped" {
+  expect PqTree<Int>.new(numbers_below(20)).count() == 2_432_902_008_176_640_000
+
+  var tree = PqTree<Int>.new(numbers_below(21))
+  expect tree.count() fails TooLarge {}
+  tree.add_group([0, 1])
+  expect tree.count() == 2 * 2_432_902_008_176_640_000
+}
+
+// Each group takes in one more item, which may go on either side, and so doubles the count.
+fn nested_tree(item_count: Size) -> PqTree<Int> {
+  var tree = PqTree<Int>.new(numbers_below(item_count))
+  for size in 2..item_count { tree.add_group(numbers_below(size)) }
+  tree
+}
+
+test "a count of 2^62 is exact, and one of 2^63 is too large" {
+  expect nested_tree(63).count() == 1 << 62
+  expect nested_tree(64).count() fails TooLarge {}
+  expect nested_tree(200).count() fails TooLarge {}
+}
+
 test "the failures say what went wrong" {
+  expect "{TooLarge {}}" == "there are more than 9223372036854775807 orderings"
   expect "{DuplicateItem { position: 2 }}" == "the item at position 2 is already in the list"
   expect "{Refusal.unknown_item(1)}" == "the group's item at position 1 isn't in the tree"
   expect "{Refusal.conflict}" == "the group can't be kept together along with the earlier groups"
