@@ -35,11 +35,3 @@ fn Node.first_item(self) -> Size {
     :branch(branch) => branch.first_item
   }
 }
-
-// Appends the node's items, from left to right.
-pub fn Node.add_items_to(self, edit out: List<Size>) {
-  match self {
-    :item(number) => out.push(number)
-    :branch(branch) => for child in branch.children { child.add_items_to(edit out) }
-  }
-}

@@ -60,9 +60,31 @@ pub fn PqTree.add_group(edit self, group: [T]) fails Refusal {
 // Returns an ordering that the tree allows. It's the one that comes first in dictionary order,
 // going by the list that `new` was given, so it's that very list for as long as the tree allows it.
 pub fn PqTree.ordering(self) -> List<T> {
+  @ordering_at(0) else panic("a tree always allows an ordering")
+}
+
+// Returns the ordering at this position in `orderings()`, without going through the earlier ones.
+// Returns none if the index is negative or isn't less than the count.
+pub fn PqTree.ordering_at(self, index: Int) -> List<T>? {
+  if index < 0 { return none }
   var numbers = List<Size>()
-  if @root is some(root) { root.add_items_to(edit numbers) }
+  rest = if @root is some(root) { rank.spell(root, index, edit numbers) } else { index }
+  if rest > 0 { return none }
   numbers.map(number => @items.key_at(number))
+}
+
+// Lists each ordering that the tree allows once, starting with `ordering()`. They're made one at a
+// time, so you can take a few even if there are too many to count.
+pub fn PqTree.orderings(self) -> Orderings<T> { Orderings { tree: self, index: 0 } }
+
+pub type Orderings<T: Key + Copy + Owned> { tree: read PqTree<T>, index: Int }
+
+pub Orderings<T> is Iterator {
+  fn next(edit self) -> List<T>? {
+    ordering = try @tree.ordering_at(@index)
+    @index += 1
+    ordering
+  }
 }
 
 // There are more orderings than an Int can hold.

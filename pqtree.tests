@@ -98,6 +98,41 @@ test "a count of 2^62 is exact, and one of 2^63 is too large" {
   expect nested_tree(200).count() fails TooLarge {}
 }
 
+test "the list starts with the tree's own ordering, and stays ended" {
+  tree = tree_of("abc", "ab bc")
+  var orderings = tree.orderings()
+  expect orderings.next() == ['a', 'b', 'c']
+  expect orderings.next() == ['c', 'b', 'a']
+  expect orderings.next() is none
+  expect orderings.next() is none
+}
+
+test "an index has an ordering only if it's below the count" {
+  tree = nested_tree(63)
+  expect tree.ordering_at((1 << 62) - 1) is not none
+  expect tree.ordering_at(each(1 << 62, Int.max_value(), -1, Int.min_value())) is none
+}
+
+test "orderings can be listed when there are too many to count" {
+  tree = PqTree<Int>.new(numbers_below(50))
+  var seen = Set<List<Int>>()
+  for ordering in tree.orderings() {
+    expect ordering.sorted() == numbers_below(50)
+    expect seen.add(ordering)
+    if seen.size == 3000 { break }
+  }
+
+  expect seen.size == 3000
+  expect tree.ordering_at(Int.max_value()) is not none
+}
+
+test "a copy of a tree is unaffected by groups that are added to the original" {
+  var tree = tree_of("abcd", "ab")
+  saved = copy tree
+  tree.add_group(['b', 'c'])
+  expect saved.outline() == "((a b) c d)" and tree.outline() == "([a b c] d)"
+}
+
 test "the failures say what went wrong" {
   expect "{TooLarge {}}" == "there are more than 9223372036854775807 orderings"
   expect "{DuplicateItem { position: 2 }}" == "the item at position 2 is already in the list"

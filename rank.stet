@@ -1,6 +1,11 @@
-// Counts a tree's orderings.
+// Counts a tree's orderings, and gives each one an index.
+//
+// An index is a number in mixed radix, with a digit for each choice that the tree leaves open. If
+// every digit is 0, the children of each branch stay in the order in which they're stored.
 
 import ./node { Node }
+
+pub type Index = Int where it >= 0
 
 // Returns none if the count doesn't fit in an Int.
 pub fn count(tree: Node) -> Int? {
@@ -12,4 +17,42 @@ pub fn count(tree: Node) -> Int? {
   }
 
   product
+}
+
+// Appends the node's items, in the order that the low digits of `index` choose, and returns the
+// digits that are left. That's 0 exactly when `index` is less than the node's count.
+pub fn spell(tree: Node, index: Index, edit out: List<Size>) -> Index {
+  match tree {
+    :item(number) => {
+      out.push(number)
+      index
+    }
+    :branch(branch) => {
+      var row = copy branch.children
+      var rest = match branch.kind {
+        :any_order => shuffle(edit row, index)
+        :reversible => turn(edit row, index)
+      }
+
+      for child in row { rest = spell(child, rest, edit out) }
+      rest
+    }
+  }
+}
+
+// Each place in the row uses a digit to choose among the nodes that haven't been placed.
+fn shuffle(edit row: List<Node>, index: Index) -> Index {
+  var rest = index
+  for at in 0..row.size {
+    choices = row.size - at
+    row.swap(at, at + rest % choices)
+    rest /= choices
+  }
+
+  rest
+}
+
+fn turn(edit row: List<Node>, index: Index) -> Index {
+  if index % 2 == 1 { row.reverse() }
+  index / 2
 }

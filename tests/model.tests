@@ -65,6 +65,7 @@ fn orderings_of_row(row: [Shape<Int>]) -> List<Ordering> {
 fn Pair.expect_agreement(self) {
   expect @tree.ordering() == @model[0]
   expect @tree.count() == @model.size
+  expect @tree.orderings().list().sorted() == @model
   if @tree.shape() is some(shape) { expect orderings_of(shape).sorted() == @model }
 }
 
