@@ -1,5 +1,7 @@
 // The tree itself. It knows each item only by its number, which is its position in the user's list.
 
+import ./meaning { is_join }
+
 // A branch never changes once it's built, so a rewritten tree shares the parts that it didn't
 // touch.
 pub type Node = item(Size) | branch(Frozen<Branch>)
@@ -16,8 +18,14 @@ pub type Branch { pub readonly kind: Kind, pub readonly children: List<Node>, fi
 // tree reads as close to the user's own order as it can, whichever way the groups arrived.
 pub fn join(kind: Kind, take children: List<Node>) -> Node {
   require children.size > 0
+  claim is_join(result, kind, old children)
 
-  if children.size == 1 { return children[0] }
+  spec given = children
+  if children.size == 1 {
+    proof meaning.join_of_one(kind, children)
+    return children[0]
+  }
+
   match kind {
     :any_order => children.sort_by(child => child.first_item())
     :reversible => if children[0].first_item() > children[children.size - 1].first_item() {
@@ -26,7 +34,9 @@ pub fn join(kind: Kind, take children: List<Node>) -> Node {
   }
 
   first_item = children[0].first_item()
-  :branch(Frozen.of(Branch { kind, children, first_item }))
+  tree = Node.branch(Frozen.of(Branch { kind, children, first_item }))
+  proof meaning.join_rearranged(tree, kind, given)
+  tree
 }
 
 fn Node.first_item(self) -> Size {

@@ -1,0 +1,60 @@
+// Words for claims about where items are. Nothing here is compiled.
+
+part proofs/layout
+
+// Says where each item is, by its number. Only the order of the places matters.
+pub spec data Layout { places: List<Int> }
+
+// Many facts hold in both directions, so they take a `way`. If it's false, the layout is read from
+// right to left.
+pub spec fn Layout.place(self, item: Int) -> Int {
+  opaque
+  @places.get(item) else 0
+}
+
+pub spec fn Layout.is_before(self, a: Int, b: Int, way: Bool) -> Bool {
+  if way { @place(a) < @place(b) } else { @place(b) < @place(a) }
+}
+
+// All of xs come before all of ys.
+pub spec fn Layout.precedes(self, xs: [Int], ys: [Int], way: Bool) -> Bool {
+  every x in xs {
+    every y in ys { @is_before(x, y, way) }
+  }
+}
+
+pub spec fn Layout.separates(self, xs: [Int], ys: [Int]) -> Bool {
+  @precedes(xs, ys, true) or @precedes(xs, ys, false)
+}
+
+pub spec fn is_member(item: Int, group: [Bool]) -> Bool { 0 <= item < group.size and group[item] }
+
+pub spec fn has_member(xs: [Int], group: [Bool]) -> Bool {
+  any x in xs { is_member(x, group) }
+}
+
+pub spec fn has_other(xs: [Int], group: [Bool]) -> Bool {
+  any x in xs { not is_member(x, group) }
+}
+
+// None of xs lies between two that are in the group, unless it's in the group too.
+pub spec fn Layout.keeps_together(self, xs: [Int], group: [Bool]) -> Bool {
+  every a in xs {
+    every b in xs {
+      every c in xs {
+        if is_member(a, group) and is_member(c, group) and @place(a) < @place(b) < @place(c) {
+          is_member(b, group)
+        }
+      }
+    }
+  }
+}
+
+// Among xs, only members of the group come after a member.
+pub spec fn Layout.ends_with(self, xs: [Int], group: [Bool], way: Bool) -> Bool {
+  every a in xs {
+    every b in xs {
+      if is_member(a, group) and @is_before(a, b, way) { is_member(b, group) }
+    }
+  }
+}

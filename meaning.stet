@@ -1,0 +1,50 @@
+// What a tree means, in words that claims can use. Nothing here is compiled.
+
+import ./layout { Layout }
+import ./node { Kind, Node }
+
+part proofs/meaning
+
+pub spec fn items_in(tree: Node) -> [Int] {
+  match tree {
+    :item(number) => [Int(number)]
+    :branch(branch) => items_of(branch.children)
+  }
+}
+
+pub spec fn items_of(nodes: [Node]) -> [Int] { nodes.flat_map(child => items_in(child)) }
+
+// Whether the tree allows its items to be where the layout puts them.
+pub spec fn fits(tree: Node, layout: Layout) -> Bool {
+  match tree {
+    :item(_) => true
+    :branch(branch) => fit_as(branch.kind, branch.children, layout)
+  }
+}
+
+pub spec fn fit_as(kind: Kind, nodes: [Node], layout: Layout) -> Bool {
+  match kind {
+    :any_order => is_pile(nodes, layout)
+    :reversible => is_row(nodes, layout, true) or is_row(nodes, layout, false)
+  }
+}
+
+// Each node fits, and they follow one another in some order, with no two interleaved.
+pub spec fn is_pile(nodes: [Node], layout: Layout) -> Bool {
+  (every child in nodes { fits(child, layout) }) and every j in 0..nodes.size {
+    every i in 0..j { layout.separates(items_in(nodes[i]), items_in(nodes[j])) }
+  }
+}
+
+// Each node fits, and they follow one another in this very order.
+pub spec fn is_row(nodes: [Node], layout: Layout, way: Bool) -> Bool {
+  (every child in nodes { fits(child, layout) }) and every j in 0..nodes.size {
+    every i in 0..j { layout.precedes(items_in(nodes[i]), items_in(nodes[j]), way) }
+  }
+}
+
+// The tree means what a branch of this kind over these nodes would.
+pub spec fn is_join(tree: Node, kind: Kind, nodes: [Node]) -> Bool {
+  is_permutation(items_in(tree), items_of(nodes))
+    and every layout: Layout { fits(tree, layout) == fit_as(kind, nodes, layout) }
+}
