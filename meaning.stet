@@ -1,6 +1,6 @@
 // What a tree means, in words that claims can use. Nothing here is compiled.
 
-import ./layout { Layout }
+import ./layout as layouts { Layout, same_items }
 import ./node { Kind, Node }
 
 part proofs/meaning

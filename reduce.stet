@@ -4,20 +4,32 @@
 // - `row_of` asks how the group can be at one end of it, to meet the rest of the group next door.
 // Nothing is edited in place, so there's nothing to undo when a group turns out not to fit.
 
-import ./node { Branch, Node, join }
+import ./layout as layouts { Layout, ends_with_of_join, has_member, has_other, same_items }
+import ./meaning { fit_as, fits, is_join, is_pile, is_row, items_in, items_of }
+import ./node { Kind, Node, join }
+
+part proofs/rows
+
+// After `survey`, only the proofs need the group itself.
+type Group = ProofOnly<List<Bool>>
 
 // How much of a node is in the group. A mixed node is a branch, and has a Cover for each child.
 type Cover = outside | inside | mixed(List<Cover>)
 
 // Returns the tree that allows just those orderings of `root` in which the group is contiguous, or
 // none if there aren't any. `group` says of each item's number whether it's a member.
-pub fn reduce(root: Node, group: [Bool]) -> Node? { gather(root, survey(root, group)) }
+pub fn reduce(root: Node, group: [Bool]) -> Node? {
+  gather(root, survey(root, group), proof_only(group))
+}
 
 fn survey(tree: Node, group: [Bool]) -> Cover {
+  claim describes(result, tree, group)
+
   match tree {
     :item(number) => if group[number] { :inside } else { :outside }
     :branch(branch) => {
       covers = branch.children.map(child => survey(child, group))
+      proof covers_add_up(branch.children, covers, group)
       if are_outside(covers) {
         :outside
       } else if are_inside(covers) {
@@ -34,32 +46,38 @@ fn are_inside(covers: [Cover]) -> Bool { covers.all(cover => cover is :inside) }
 
 // The positions of the first and the last child that have any of the group.
 fn touched_span(covers: [Cover]) -> (Size, Size) {
+  claim is_touched_span(covers, result.0, result.1)
+
   first = covers.find_where(cover => cover is not :outside) else panic("a mixed node has a member")
   last = covers.find_last_where(cover => cover is not :outside) else panic("it has a first one")
   (first, last)
 }
 
 // Rewrites a node that has the whole group, so that the group is contiguous.
-fn gather(tree: Node, cover: Cover) -> Node? {
+fn gather(tree: Node, cover: Cover, group: Group) -> Node? {
+  proved require describes(cover, tree, group)
+
   :mixed(covers) = cover else return tree
   :branch(branch) = tree else panic("only a branch is mixed")
   children = branch.children
   (first, last) = touched_span(covers)
   if first == last {
-    gathered = try gather(children[first], covers[first])
+    gathered = try gather(children[first], covers[first], group)
     return join(branch.kind, children[..first] + [gathered] + children[first + 1..])
   }
 
   match branch.kind {
-    :any_order => gather_any_order(children, covers)
-    :reversible => gather_reversible(children, covers, first, last)
+    :any_order => gather_any_order(children, covers, group)
+    :reversible => gather_reversible(children, covers, first, last, group)
   }
 }
 
 // The children that have members become one run, with those that are only partly in the group at
 // its two ends. The run may go anywhere among the other children.
-fn gather_any_order(children: [Node], covers: [Cover]) -> Node? {
-  Piles { outside, inside, rows } = try sort_into_piles(children, covers)
+fn gather_any_order(children: [Node], covers: [Cover], group: Group) -> Node? {
+  proved require describe(covers, children, group)
+
+  Piles { outside, inside, rows, .. } = try sort_into_piles(children, covers, group)
   run = match rows {
     [] => bundle(inside)
     [left] => left + bundle(inside)
@@ -71,58 +89,104 @@ fn gather_any_order(children: [Node], covers: [Cover]) -> Node? {
 }
 
 // The first and the last child that have members turn them toward each other.
-fn gather_reversible(children: [Node], covers: [Cover], first: Size, last: Size) -> Node? {
+fn gather_reversible(
+  children: [Node],
+  covers: [Cover],
+  first: Size,
+  last: Size,
+  group: Group,
+) -> Node? {
+  proved require describe(covers, children, group)
+
   if not are_inside(covers[first + 1..last]) { return none }
-  left = children[..first] + (try row_of(children[first], covers[first]))
-  right = (try row_of(children[last], covers[last])).reversed() + children[last + 1..]
+  left = children[..first] + (try row_of(children[first], covers[first], group))
+  right = (try row_of(children[last], covers[last], group)).reversed() + children[last + 1..]
   join(:reversible, left + children[first + 1..last] + right)
 }
 
 // Breaks a node into a row of smaller ones, whose order is fixed and puts the group's members last.
 // Returns none if they can't all be at one end of the node.
-fn row_of(tree: Node, cover: Cover) -> List<Node>? {
+fn row_of(tree: Node, cover: Cover, group: Group) -> List<Node>? {
+  proved require describes(cover, tree, group)
+  claim lines_up(result, :any_order, [tree], group)
+
+  proof row_of_one(tree, group)
   :mixed(covers) = cover else return [tree]
   :branch(branch) = tree else panic("only a branch is mixed")
   match branch.kind {
-    :any_order => row_of_any_order(branch.children, covers)
-    :reversible => row_of_reversible(branch.children, covers)
+    :any_order => row_of_any_order(branch.children, covers, group)
+    :reversible => row_of_reversible(branch.children, covers, group)
   }
 }
 
-fn row_of_any_order(children: [Node], covers: [Cover]) -> List<Node>? {
-  Piles { outside, inside, rows } = try sort_into_piles(children, covers)
-  match rows {
-    [] => bundle(outside) + bundle(inside)
-    [row] => bundle(outside) + row + bundle(inside)
-    else => none
-  }
+fn row_of_any_order(children: [Node], covers: [Cover], group: Group) -> List<Node>? {
+  proved require describe(covers, children, group)
+  claim lines_up(result, :any_order, children, group)
+
+  proof row_needs_each_child(:any_order, children, group)
+  piles = try sort_into_piles(children, covers, group)
+  proof row_needs_one_mixed_child(piles, children, group)
+  if piles.rows.size > 1 { return none }
+
+  spec sorted = piles
+  before = bundle(piles.outside)
+  middle = piles.rows.first() else []
+  after = bundle(piles.inside)
+  proof piles_line_up(sorted, children, before, middle, after, group)
+  before + middle + after
 }
 
-fn row_of_reversible(children: [Node], covers: [Cover]) -> List<Node>? {
+// The children have to read as some that are outside, one of any cover, and some that are inside,
+// either forward or backward.
+fn row_of_reversible(children: [Node], covers: [Cover], group: Group) -> List<Node>? {
+  proved require describe(covers, children, group)
+    and is_mixed(items_of(children), group)
+    and children.size >= 2
+  claim lines_up(result, :reversible, children, group)
+
   (first, last) = touched_span(covers)
-
-  // The node has both members and others, so its two ends settle which way it has to face.
-  if covers[0] is :outside or covers[covers.size - 1] is :inside {
-    if not are_inside(covers[first + 1..]) { return none }
-    children[..first] + (try row_of(children[first], covers[first])) + children[first + 1..]
-  } else {
-    if not are_inside(covers[..last]) { return none }
-    row = try row_of(children[last], covers[last])
+  proof row_needs_each_child(:reversible, children, group)
+  if are_inside(covers[first + 1..]) {
+    row = try row_of(children[first], covers[first], group)
+    proof lines_up_forward(children, covers, first, row, group)
+    children[..first] + row + children[first + 1..]
+  } else if are_inside(covers[..last]) {
+    row = try row_of(children[last], covers[last], group)
+    proof lines_up_backward(children, covers, last, row, group)
     children[last + 1..].reversed() + row + children[..last].reversed()
+  } else {
+    proof lines_up_neither_way(children, covers, first, last, group)
+    none
   }
 }
 
 // A branch's children, by how much of each is in the group. There's a row for each mixed child.
-type Piles { outside: List<Node> = [], inside: List<Node> = [], rows: List<List<Node>> = [] }
+type Piles {
+  outside: List<Node> = [],
+  inside: List<Node> = [],
+  mixed: ProofOnly<List<Node>> = proof_only([]),
+  rows: List<List<Node>> = [],
+}
 
 // Returns none if a mixed child can't have its members at one end.
-fn sort_into_piles(children: [Node], covers: [Cover]) -> Piles? {
+fn sort_into_piles(children: [Node], covers: [Cover], group: Group) -> Piles? {
+  proved require describe(covers, children, group)
+  claim match result {
+    some(piles) => piles.hold(children, group)
+    none => any child in children { has_no_row(:any_order, [child], group) }
+  }
+
   var piles = Piles {}
   for at, child in children {
+    invariant piles.hold(children[..at], group)
+
     match covers[at] {
       :outside => piles.outside.push(child)
       :inside => piles.inside.push(child)
-      :mixed(_) => piles.rows.push(try row_of(child, covers[at]))
+      :mixed(_) => {
+        piles.rows.push(try row_of(child, covers[at], group))
+        piles.mixed = proof_only(piles.mixed + [child])
+      }
     }
   }
 
@@ -131,5 +195,72 @@ fn sort_into_piles(children: [Node], covers: [Cover]) -> Piles? {
 
 // Makes these nodes one step in a row, inside which they may still go in any order.
 fn bundle(take nodes: List<Node>) -> List<Node> {
+  claim is_bundle(result, old nodes)
+
   if nodes.is_empty() { [] } else { [join(:any_order, nodes)] }
+}
+
+// The claims above are written in terms of these definitions.
+
+spec fn is_mixed(items: [Int], group: [Bool]) -> Bool {
+  has_member(items, group) and has_other(items, group)
+}
+
+spec fn describes(cover: Cover, tree: Node, group: [Bool]) -> Bool {
+  match cover {
+    :outside => has_other(items_in(tree), group) and not has_member(items_in(tree), group)
+    :inside => has_member(items_in(tree), group) and not has_other(items_in(tree), group)
+    :mixed(covers) => is_mixed(items_in(tree), group)
+      and tree is :branch(branch)
+      and describe(covers, branch.children, group)
+  }
+}
+
+spec fn describe(covers: [Cover], nodes: [Node], group: [Bool]) -> Bool {
+  covers.size == nodes.size
+    and every at in 0..covers.size { describes(covers[at], nodes[at], group) }
+}
+
+spec fn is_touched_span(covers: [Cover], first: Int, last: Int) -> Bool {
+  0 <= first <= last < covers.size
+    and covers[first] is not :outside
+    and covers[last] is not :outside
+    and every at in 0..covers.size { first <= at <= last or covers[at] is :outside }
+}
+
+// A branch over these nodes allows the layout, and its members of the group come last.
+spec fn can_end(kind: Kind, nodes: [Node], group: [Bool], layout: Layout, way: Bool) -> Bool {
+  fit_as(kind, nodes, layout) and layout.ends_with(items_of(nodes), group, way)
+}
+
+spec fn is_row_for(row: [Node], kind: Kind, nodes: [Node], group: [Bool]) -> Bool {
+  is_permutation(items_of(row), items_of(nodes)) and every layout: Layout, way: Bool {
+    is_row(row, layout, way) == can_end(kind, nodes, group, layout, way)
+  }
+}
+
+spec fn has_no_row(kind: Kind, nodes: [Node], group: [Bool]) -> Bool {
+  every layout: Layout, way: Bool { not can_end(kind, nodes, group, layout, way) }
+}
+
+spec fn lines_up(answer: List<Node>?, kind: Kind, nodes: [Node], group: [Bool]) -> Bool {
+  if answer is some(row) {
+    is_row_for(row, kind, nodes, group)
+  } else {
+    has_no_row(kind, nodes, group)
+  }
+}
+
+spec fn is_bundle(row: [Node], nodes: [Node]) -> Bool {
+  is_permutation(items_of(row), items_of(nodes))
+    and every layout: Layout, way: Bool { is_row(row, layout, way) == is_pile(nodes, layout) }
+}
+
+spec fn Piles.hold(self, nodes: [Node], group: [Bool]) -> Bool {
+  is_permutation(@outside + @mixed + @inside, nodes)
+    and (every child in @outside { not has_member(items_in(child), group) })
+    and (every child in @inside { not has_other(items_in(child), group) })
+    and (every child in @mixed { is_mixed(items_in(child), group) })
+    and @rows.size == @mixed.size
+    and every at in 0..@rows.size { is_row_for(@rows[at], :any_order, [@mixed[at]], group) }
 }

@@ -79,3 +79,46 @@ pub proof fn join_rearranged(tree: Node, kind: Kind, nodes: [Node]) {
     }
   }
 }
+
+pub proof fn precedes_each(a: [Node], b: [Node], layout: Layout, way: Bool) {
+  claim layout.precedes(items_of(a), items_of(b), way) == every x in a {
+    every y in b { layout.precedes(items_in(x), items_in(y), way) }
+  }
+}
+
+pub proof fn pile_of_join(a: [Node], b: [Node], layout: Layout) {
+  claim is_pile(a + b, layout)
+    == (is_pile(a, layout) and is_pile(b, layout) and every x in a {
+      every y in b { layout.separates(items_in(x), items_in(y)) }
+    })
+}
+
+pub proof fn same_items_joined(a: [Node], b: [Node], like_a: [Node], like_b: [Node]) {
+  require is_permutation(items_of(a), items_of(like_a)),
+    is_permutation(items_of(b), items_of(like_b))
+  claim is_permutation(items_of(a + b), items_of(like_a + like_b))
+
+  items_of_join(a, b)
+  items_of_join(like_a, like_b)
+}
+
+// Like `row_of_join`, where each half stands for other nodes that have the same items.
+pub proof fn row_of_parts(
+  a: [Node],
+  b: [Node],
+  like_a: [Node],
+  like_b: [Node],
+  layout: Layout,
+  way: Bool,
+) {
+  require is_permutation(items_of(a), items_of(like_a)),
+    is_permutation(items_of(b), items_of(like_b))
+  claim is_row(a + b, layout, way)
+    == (is_row(a, layout, way)
+      and is_row(b, layout, way)
+      and layout.precedes(items_of(like_a), items_of(like_b), way))
+
+  row_of_join(a, b, layout, way)
+  same_items(layout, items_of(a), items_of(like_a), items_of(b), [], way)
+  same_items(layout, items_of(b), items_of(like_b), items_of(like_a), [], way)
+}
