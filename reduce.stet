@@ -4,11 +4,13 @@
 // - `row_of` asks how the group can be at one end of it, to meet the rest of the group next door.
 // Nothing is edited in place, so there's nothing to undo when a group turns out not to fit.
 
-import ./layout as layouts { Layout, ends_with_of_join, has_member, has_other, same_items }
+import ./layout as layouts {
+  Layout, ends_with_of_join, has_member, has_other, same_items, together_of_join,
+}
 import ./meaning { fit_as, fits, is_join, is_pile, is_row, items_in, items_of }
 import ./node { Kind, Node, join }
 
-part proofs/rows
+part proofs/rows, proofs/gathering
 
 // After `survey`, only the proofs need the group itself.
 type Group = ProofOnly<List<Bool>>
@@ -19,6 +21,15 @@ type Cover = outside | inside | mixed(List<Cover>)
 // Returns the tree that allows just those orderings of `root` in which the group is contiguous, or
 // none if there aren't any. `group` says of each item's number whether it's a member.
 pub fn reduce(root: Node, group: [Bool]) -> Node? {
+  claim match result {
+    some(reduced) => is_permutation(items_in(reduced), items_in(root)) and every layout: Layout {
+      fits(reduced, layout) == (fits(root, layout) and layout.keeps_together(items_in(root), group))
+    }
+    none => every layout: Layout {
+      not (fits(root, layout) and layout.keeps_together(items_in(root), group))
+    }
+  }
+
   gather(root, survey(root, group), proof_only(group))
 }
 
@@ -56,13 +67,17 @@ fn touched_span(covers: [Cover]) -> (Size, Size) {
 // Rewrites a node that has the whole group, so that the group is contiguous.
 fn gather(tree: Node, cover: Cover, group: Group) -> Node? {
   proved require describes(cover, tree, group)
+  claim gathers(result, :any_order, [tree], group)
 
+  proof tree_of_one(tree, group)
   :mixed(covers) = cover else return tree
   :branch(branch) = tree else panic("only a branch is mixed")
   children = branch.children
   (first, last) = touched_span(covers)
   if first == last {
+    proof tree_needs_each_child(branch.kind, children, group)
     gathered = try gather(children[first], covers[first], group)
+    proof gathers_in_one_child(branch.kind, children, covers, first, gathered, group)
     return join(branch.kind, children[..first] + [gathered] + children[first + 1..])
   }
 
@@ -75,17 +90,27 @@ fn gather(tree: Node, cover: Cover, group: Group) -> Node? {
 // The children that have members become one run, with those that are only partly in the group at
 // its two ends. The run may go anywhere among the other children.
 fn gather_any_order(children: [Node], covers: [Cover], group: Group) -> Node? {
-  proved require describe(covers, children, group)
+  proved require describe(covers, children, group) and is_spread(covers)
+  claim gathers(result, :any_order, children, group)
 
-  Piles { outside, inside, rows, .. } = try sort_into_piles(children, covers, group)
-  run = match rows {
-    [] => bundle(inside)
-    [left] => left + bundle(inside)
-    [left, right] => left + bundle(inside) + right.reversed()
+  proof tree_needs_each_row(:any_order, children, covers, group)
+  piles = try sort_into_piles(children, covers, group)
+  spec sorted = piles
+  proof tree_needs_two_mixed_children(sorted, children, group)
+
+  middle = bundle(piles.inside)
+  spec bundled = middle
+  run = match piles.rows {
+    [] => middle
+    [right] => middle + right.reversed()
+    [left, right] => left + middle + right.reversed()
     else => return none
   }
 
-  join(:any_order, outside + [join(:reversible, run)])
+  proof piles_make_a_run(sorted, children, covers, bundled, run, group)
+  gathered = join(:reversible, run)
+  proof run_joins_the_rest(sorted, children, gathered, group)
+  join(:any_order, piles.outside + [gathered])
 }
 
 // The first and the last child that have members turn them toward each other.
@@ -97,11 +122,21 @@ fn gather_reversible(
   group: Group,
 ) -> Node? {
   proved require describe(covers, children, group)
+    and is_touched_span(covers, first, last)
+    and first < last
+  claim gathers(result, :reversible, children, group)
 
+  proof tree_needs_no_gap(children, covers, first, last, group)
   if not are_inside(covers[first + 1..last]) { return none }
-  left = children[..first] + (try row_of(children[first], covers[first], group))
-  right = (try row_of(children[last], covers[last], group)).reversed() + children[last + 1..]
-  join(:reversible, left + children[first + 1..last] + right)
+
+  proof tree_needs_each_row(:reversible, children, covers, group)
+  left = try row_of(children[first], covers[first], group)
+  right = try row_of(children[last], covers[last], group)
+  proof ends_face_each_other(children, covers, first, last, left, right, group)
+  join(
+    :reversible,
+    children[..first] + left + children[first + 1..last] + right.reversed() + children[last + 1..],
+  )
 }
 
 // Breaks a node into a row of smaller ones, whose order is fixed and puts the group's members last.
@@ -226,6 +261,36 @@ spec fn is_touched_span(covers: [Cover], first: Int, last: Int) -> Bool {
     and covers[first] is not :outside
     and covers[last] is not :outside
     and every at in 0..covers.size { first <= at <= last or covers[at] is :outside }
+}
+
+// At least two children have members.
+spec fn is_spread(covers: [Cover]) -> Bool {
+  any j in 0..covers.size {
+    any i in 0..j { covers[i] is not :outside and covers[j] is not :outside }
+  }
+}
+
+// A branch over these nodes allows the layout, and its members of the group are side by side. A
+// node by itself is described as a branch of one.
+spec fn can_gather(kind: Kind, nodes: [Node], group: [Bool], layout: Layout) -> Bool {
+  fit_as(kind, nodes, layout) and layout.keeps_together(items_of(nodes), group)
+}
+
+spec fn is_tree_for(tree: Node, kind: Kind, nodes: [Node], group: [Bool]) -> Bool {
+  is_permutation(items_in(tree), items_of(nodes))
+    and every layout: Layout { fits(tree, layout) == can_gather(kind, nodes, group, layout) }
+}
+
+spec fn has_no_tree(kind: Kind, nodes: [Node], group: [Bool]) -> Bool {
+  every layout: Layout { not can_gather(kind, nodes, group, layout) }
+}
+
+spec fn gathers(answer: Node?, kind: Kind, nodes: [Node], group: [Bool]) -> Bool {
+  if answer is some(tree) {
+    is_tree_for(tree, kind, nodes, group)
+  } else {
+    has_no_tree(kind, nodes, group)
+  }
 }
 
 // A branch over these nodes allows the layout, and its members of the group come last.
