@@ -3,12 +3,20 @@
 
 pub module
 
+import ./layout as layouts { Layout, same_items }
+import ./meaning { fits, is_pile, items_in, items_of }
 import ./node { Node, join }
 import ./rank
 import ./reduce { reduce }
 
+part proofs/pqtree
+
 // There's no root if there are no items.
 pub type PqTree<T: Key + Copy + Owned> { items: Set<T>, root: Node? }
+  claim match @root {
+    some(root) => is_permutation(items_in(root), range_list(0, @items.size))
+    none => @items.size == 0
+  }
 
 // The item at this position in the list is equal to an earlier one.
 pub data DuplicateItem { position: Size }
@@ -19,13 +27,22 @@ DuplicateItem is Shown {
 
 // Returns a tree that allows these items in any order.
 pub fn PqTree.new(items: [T]) -> PqTree<T> fails DuplicateItem {
+  claim fails == not items.all_distinct(item => item)
+  claim if succeeds {
+    result.item_list() == items
+      and every ordering: List<T> { result.allows(ordering) == is_permutation(ordering, items) }
+  }
+
   var distinct = Set<T>()
   for position, item in items {
+    invariant distinct.keys() == items[..position]
+
     if not distinct.add(item) { fail DuplicateItem { position } }
   }
 
   if items.is_empty() { return PqTree { items: distinct, root: none } }
   leaves = List.filled_by(items.size, number => Node.item(number))
+  proof leaves_allow_anything(items, leaves)
   PqTree { items: distinct, root: join(:any_order, leaves) }
 }
 
@@ -46,14 +63,35 @@ Refusal is Shown {
 // Requires a group's items to be side by side from now on. Their order in `group` doesn't matter,
 // and nor does naming one twice. A refusal leaves the tree as it was.
 pub fn PqTree.add_group(edit self, group: [T]) fails Refusal {
-  var is_member = List.filled(@items.size, false)
+  spec is_known = every item in group { (old self).item_list().has(item) }
+  claim if succeeds {
+    every ordering: List<T> {
+      @allows(ordering) == ((old self).allows(ordering) and is_contiguous(group, ordering))
+    }
+  }
+
+  claim (fails :unknown_item(_)) == not is_known
+  claim if fails :conflict {
+    every ordering: List<T> {
+      not ((old self).allows(ordering) and is_contiguous(group, ordering))
+    }
+  }
+
+  claim if fails { identical(self, old self) }
+  claim @item_list() == (old self).item_list()
+
+  var in_group = List.filled(@items.size, false)
   for position, item in group {
+    invariant marks(in_group, group[..position], @item_list())
+    invariant every earlier in group[..position] { @item_list().has(earlier) }
+
     number = @items.position(item) else fail :unknown_item(position)
-    is_member[number] = true
+    in_group[number] = true
   }
 
   root = @root else return
-  reduced = reduce(root, is_member) else fail :conflict
+  proof contiguous_by_number(@item_list(), items_in(root), group, in_group)
+  reduced = reduce(root, in_group) else fail :conflict
   @root = reduced
 }
 
@@ -141,4 +179,29 @@ fn add_outline<T: Owned + Shown>(shape: Shape<T>, edit out: Text) {
       out.add(if shape is :any_order(_) { ")" } else { "]" })
     }
   }
+}
+
+// The claims above are written in terms of these definitions, which are never compiled.
+
+pub spec fn PqTree.item_list(self) -> [T] { @items.keys() }
+
+// Whether the tree stands for this ordering.
+pub spec fn PqTree.allows(self, ordering: [T]) -> Bool {
+  is_permutation(ordering, @item_list())
+    and if @root is some(root) { fits(root, layout_of(ordering, @item_list())) }
+}
+
+// Whatever is between two of the group's items is in the group too.
+pub spec fn is_contiguous<T: Equal + Exact>(group: [T], ordering: [T]) -> Bool {
+  every k in 0..ordering.size {
+    every j in 0..k {
+      every i in 0..j {
+        if group.has(ordering[i]) and group.has(ordering[k]) { group.has(ordering[j]) }
+      }
+    }
+  }
+}
+
+spec fn layout_of<T: Equal + Exact>(ordering: [T], items: [T]) -> Layout {
+  Layout { places: items.map(item => ordering.find(item) else 0) }
 }
