@@ -134,6 +134,9 @@ TooLarge is Shown {
 
 // Returns exactly how many orderings the tree allows. An ordering and its reverse count as two.
 pub fn PqTree.count(self) -> Int fails TooLarge {
+  claim fails == (@exact_count() > Int.max_value())
+  claim if succeeds { result == @exact_count() }
+
   root = @root else return 1
   rank.count(root) else fail TooLarge {}
 }
@@ -189,6 +192,10 @@ pub spec fn PqTree.item_list(self) -> [T] { @items.keys() }
 pub spec fn PqTree.allows(self, ordering: [T]) -> Bool {
   is_permutation(ordering, @item_list())
     and if @root is some(root) { fits(root, layout_of(ordering, @item_list())) }
+}
+
+pub spec fn PqTree.exact_count(self) -> Int {
+  if @root is some(root) { rank.count_in(root) } else { 1 }
 }
 
 // Whatever is between two of the group's items is in the group too.

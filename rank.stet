@@ -3,15 +3,26 @@
 // An index is a number in mixed radix, with a digit for each choice that the tree leaves open. If
 // every digit is 0, the children of each branch stay in the order in which they're stored.
 
-import ./node { Node }
+import ./node { Kind, Node }
+
+part proofs/counting
 
 pub type Index = Int where it >= 0
 
 // Returns none if the count doesn't fit in an Int.
 pub fn count(tree: Node) -> Int? {
+  claim if result is some(exact) {
+    exact == count_in(tree)
+  } else {
+    count_in(tree) > Int.max_value()
+  }
+
   :branch(branch) = tree else return 1
   var product = if branch.kind is :reversible { 2 } else { 1 }
   for at, child in branch.children {
+    invariant product == arrangements(branch.kind, at) * count_of(branch.children[..at])
+
+    proof count_grows(branch.kind, branch.children, at, product)
     if branch.kind is :any_order { product = try product.checked_mul(at + 1) }
     product = try product.checked_mul(try count(child))
   }
@@ -55,4 +66,38 @@ fn shuffle(edit row: List<Node>, index: Index) -> Index {
 fn turn(edit row: List<Node>, index: Index) -> Index {
   if index % 2 == 1 { row.reverse() }
   index / 2
+}
+
+// The claims above are written in terms of these definitions.
+
+pub spec fn count_in(tree: Node) -> Int {
+  claim result >= 1
+
+  match tree {
+    :item(_) => 1
+    :branch(branch) => arrangements(branch.kind, branch.children.size) * count_of(branch.children)
+  }
+}
+
+spec fn count_of(nodes: [Node]) -> Int {
+  claim result >= 1
+
+  if nodes.size == 0 {
+    1
+  } else {
+    count_of(nodes[..nodes.size - 1]) * count_in(nodes[nodes.size - 1])
+  }
+}
+
+// How many orders a branch allows for its own children.
+spec fn arrangements(kind: Kind, child_count: Int) -> Int {
+  claim result >= 1
+
+  if kind is :any_order { factorial(child_count) } else { 2 }
+}
+
+spec fn factorial(n: Int) -> Int {
+  claim result >= 1
+
+  if n <= 0 { 1 } else { n * factorial(n - 1) }
 }
