@@ -3,9 +3,11 @@
 // An index is a number in mixed radix, with a digit for each choice that the tree leaves open. If
 // every digit is 0, the children of each branch stay in the order in which they're stored.
 
+import ./layout { Layout }
+import ./meaning { fit_as, is_pile, is_row, items_in, items_of }
 import ./node { Kind, Node }
 
-part proofs/counting
+part proofs/counting, proofs/arranging
 
 pub type Index = Int where it >= 0
 
@@ -53,8 +55,14 @@ pub fn spell(tree: Node, index: Index, edit out: List<Size>) -> Index {
 
 // Each place in the row uses a digit to choose among the nodes that haven't been placed.
 fn shuffle(edit row: List<Node>, index: Index) -> Index {
+  claim row == shuffled(old row, index) and result == index / factorial(row.size)
+
   var rest = index
   for at in 0..row.size {
+    invariant row[..at] + shuffled(row[at..], rest) == shuffled(old row, index)
+    invariant rest / factorial(row.size - at) == index / factorial(row.size)
+
+    proof shuffle_step(row, at, rest)
     choices = row.size - at
     row.swap(at, at + rest % choices)
     rest /= choices
@@ -64,6 +72,8 @@ fn shuffle(edit row: List<Node>, index: Index) -> Index {
 }
 
 fn turn(edit row: List<Node>, index: Index) -> Index {
+  claim row == arranged(:reversible, old row, index) and result == index / 2
+
   if index % 2 == 1 { row.reverse() }
   index / 2
 }
@@ -100,4 +110,28 @@ spec fn factorial(n: Int) -> Int {
   claim result >= 1
 
   if n <= 0 { 1 } else { n * factorial(n - 1) }
+}
+
+// The children of a branch, in the order that the index's low digits choose.
+spec fn arranged(kind: Kind, nodes: [Node], index: Int) -> [Node] {
+  match kind {
+    :any_order => shuffled(nodes, index)
+    :reversible => if index % 2 == 1 { nodes.reversed() } else { nodes }
+  }
+}
+
+spec fn shuffled(nodes: [Node], index: Int) -> [Node] {
+  decreases nodes.size
+
+  if nodes.size == 0 or index < 0 { return nodes }
+  chosen = index % nodes.size
+  [nodes[chosen]] + shuffled(unplaced(nodes, chosen), index / nodes.size)
+}
+
+// What's left once one node has been swapped to the front.
+spec fn unplaced(nodes: [Node], chosen: Int) -> [Node] {
+  require 0 <= chosen < nodes.size
+  claim result.size == nodes.size - 1
+
+  nodes.with_item_at(chosen, nodes[0])[1..]
 }
