@@ -27,6 +27,12 @@ pub spec fn Layout.separates(self, xs: [Int], ys: [Int]) -> Bool {
   @precedes(xs, ys, true) or @precedes(xs, ys, false)
 }
 
+pub spec fn Layout.is_ascending(self, xs: [Int]) -> Bool {
+  every j in 0..xs.size {
+    every i in 0..j { @is_before(xs[i], xs[j], true) }
+  }
+}
+
 pub spec fn is_member(item: Int, group: [Bool]) -> Bool { 0 <= item < group.size and group[item] }
 
 pub spec fn has_member(xs: [Int], group: [Bool]) -> Bool {

@@ -98,27 +98,45 @@ pub fn PqTree.add_group(edit self, group: [T]) fails Refusal {
 // Returns an ordering that the tree allows. It's the one that comes first in dictionary order,
 // going by the list that `new` was given, so it's that very list for as long as the tree allows it.
 pub fn PqTree.ordering(self) -> List<T> {
+  claim @allows(result) and @index_of(result) == 0
+
   @ordering_at(0) else panic("a tree always allows an ordering")
 }
 
 // Returns the ordering at this position in `orderings()`, without going through the earlier ones.
 // Returns none if the index is negative or isn't less than the count.
 pub fn PqTree.ordering_at(self, index: Int) -> List<T>? {
+  claim (result is not none) == (0 <= index < @exact_count())
+  claim if result is some(found) {
+    @allows(found) and @index_of(found) == index and every other: List<T> {
+      if @allows(other) and @index_of(other) == index { other == found }
+    }
+  }
+
   if index < 0 { return none }
   var numbers = List<Size>()
   rest = if @root is some(root) { rank.spell(root, index, edit numbers) } else { index }
   if rest > 0 { return none }
-  numbers.map(number => @items.key_at(number))
+  ordering: List<T> = numbers.map(number => @items.key_at(number))
+  proof spelled_ordering(self, numbers, ordering, index)
+  ordering
 }
 
 // Lists each ordering that the tree allows once, starting with `ordering()`. They're made one at a
 // time, so you can take a few even if there are too many to count.
-pub fn PqTree.orderings(self) -> Orderings<T> { Orderings { tree: self, index: 0 } }
+pub fn PqTree.orderings(self) -> Orderings<T> {
+  claim identical(result.tree, self) and result.index == 0
+
+  Orderings { tree: self, index: 0 }
+}
 
 pub type Orderings<T: Key + Copy + Owned> { tree: read PqTree<T>, index: Int }
 
 pub Orderings<T> is Iterator {
   fn next(edit self) -> List<T>? {
+    claim result == (old @tree).ordering_at(old @index)
+    claim identical(@tree, old @tree) and @index == old @index + Int(result is not none)
+
     ordering = try @tree.ordering_at(@index)
     @index += 1
     ordering
@@ -194,6 +212,15 @@ pub spec fn PqTree.allows(self, ordering: [T]) -> Bool {
     and if @root is some(root) { fits(root, layout_of(ordering, @item_list())) }
 }
 
+// Where `orderings()` has an ordering that the tree allows.
+pub spec fn PqTree.index_of(self, ordering: [T]) -> Int {
+  claim 0 <= result < @exact_count()
+
+  if @root is some(root) { rank.rank_in(root, layout_of(ordering, @item_list())) } else { 0 }
+}
+
+// How many orderings the tree allows. The claims on `ordering_at` and `index_of` show that, since
+// they pair those orderings one to one with the numbers below this.
 pub spec fn PqTree.exact_count(self) -> Int {
   if @root is some(root) { rank.count_in(root) } else { 1 }
 }

@@ -3,11 +3,11 @@
 // An index is a number in mixed radix, with a digit for each choice that the tree leaves open. If
 // every digit is 0, the children of each branch stay in the order in which they're stored.
 
-import ./layout { Layout }
-import ./meaning { fit_as, is_pile, is_row, items_in, items_of }
+import ./layout as layouts { Layout, same_items }
+import ./meaning { fit_as, fits, is_pile, is_row, items_in, items_of }
 import ./node { Kind, Node }
 
-part proofs/counting, proofs/arranging
+part proofs/counting, proofs/arranging, proofs/spelling
 
 pub type Index = Int where it >= 0
 
@@ -35,6 +35,12 @@ pub fn count(tree: Node) -> Int? {
 // Appends the node's items, in the order that the low digits of `index` choose, and returns the
 // digits that are left. That's 0 exactly when `index` is less than the node's count.
 pub fn spell(tree: Node, index: Index, edit out: List<Size>) -> Index {
+  decreases weight(tree)
+  claim terminates
+  claim result == index / count_in(tree)
+  claim (old out).is_prefix_of(out) and spells(out[old out.size..], tree, index)
+
+  spec start = out.size
   match tree {
     :item(number) => {
       out.push(number)
@@ -47,7 +53,20 @@ pub fn spell(tree: Node, index: Index, edit out: List<Size>) -> Index {
         :reversible => turn(edit row, index)
       }
 
-      for child in row { rest = spell(child, rest, edit out) }
+      spec first_rest = rest
+      proof children_weigh_less(branch.kind, branch.children, index)
+      for at, child in row {
+        invariant rest == first_rest / count_of(row[..at])
+        invariant (old out).is_prefix_of(out) and spells_row(out[start..], row[..at], first_rest)
+
+        spec before = out
+
+        // allow(deep-input): the row is the branch's own children, so this goes as deep as the tree.
+        rest = spell(child, rest, edit out)
+        proof spells_one_more(before, out, start, row, at, first_rest)
+      }
+
+      proof spells_branch(out[start..], tree, row, index)
       rest
     }
   }
@@ -110,6 +129,15 @@ spec fn factorial(n: Int) -> Int {
   claim result >= 1
 
   if n <= 0 { 1 } else { n * factorial(n - 1) }
+}
+
+// The numbers are the tree's items. They're in a layout's order exactly if the tree allows that
+// layout, and the index's low digits are the layout's rank.
+pub spec fn spells(numbers: [Int], tree: Node, index: Int) -> Bool {
+  is_permutation(numbers, items_in(tree)) and every layout: Layout {
+    layout.is_ascending(numbers)
+      == (fits(tree, layout) and index % count_in(tree) == rank_in(tree, layout))
+  }
 }
 
 // The children of a branch, in the order that the index's low digits choose.

@@ -117,7 +117,7 @@ proof fn leftmost_comes_first(nodes: [Node], chosen: Int, layout: Layout) {
 
   spec rest = unplaced(nodes, chosen)
   claim (is_pile(nodes, layout) and chosen == leftmost(nodes, layout))
-    == (meaning.fits(nodes[chosen], layout)
+    == (fits(nodes[chosen], layout)
       and is_pile(rest, layout)
       and layout.precedes(items_in(nodes[chosen]), items_of(rest), true))
 
@@ -159,7 +159,7 @@ proof fn shuffle_is_chosen(nodes: [Node], index: Int, layout: Layout) {
   }
 }
 
-pub proof fn arrangement_is_chosen(kind: Kind, nodes: [Node], index: Int, layout: Layout) {
+proof fn arrangement_is_chosen(kind: Kind, nodes: [Node], index: Int, layout: Layout) {
   require index >= 0, nodes.size >= 2
 
   spec is_chosen = index % arrangements(kind, nodes.size) == choice_of(kind, nodes, layout)

@@ -80,3 +80,92 @@ proof fn contiguous_by_number<T: Key + Copy>(
     same_items(layout_of(ordering, items), numbers, range_list(0, items.size), [], flags, true)
   }
 }
+
+// If n places ascend from at least 0 to less than n, there's no room for a gap.
+proof fn places_have_no_gap(layout: Layout, numbers: [Int]) {
+  require layout.is_ascending(numbers),
+    every number in numbers { 0 <= layout.place(number) < numbers.size }
+  claim every at in 0..numbers.size { layout.place(numbers[at]) == at } by {
+    places_spread(layout, numbers, 0, at)
+    places_spread(layout, numbers, at, numbers.size - 1)
+  }
+}
+
+proof fn places_spread(layout: Layout, numbers: [Int], i: Int, j: Int) {
+  require layout.is_ascending(numbers), 0 <= i <= j < numbers.size
+  decreases j
+  claim layout.place(numbers[j]) - layout.place(numbers[i]) >= j - i
+
+  if i < j { places_spread(layout, numbers, i, j - 1) }
+}
+
+spec fn names<T: Exact>(ordering: [T], numbers: [Int], items: [T]) -> Bool {
+  ordering.size == numbers.size and every at, number in numbers {
+    0 <= number < items.size and identical(ordering[at], items[number])
+  }
+}
+
+proof fn named_items_permute<T: Exact>(ordering: [T], numbers: [Int], items: [T]) {
+  require is_permutation(numbers, range_list(0, items.size)),
+    names(ordering, numbers, items),
+    items.size > 0
+  claim is_permutation(ordering, items)
+
+  permutation_map(numbers, range_list(0, items.size), number => items.get(number) else items[0])
+  prove identical(ordering, numbers.map(number => items.get(number) else items[0]))
+  prove identical(items, range_list(0, items.size).map(number => items.get(number) else items[0]))
+}
+
+proof fn only_its_layout_ascends<T: Equal + Exact>(
+  ordering: [T],
+  other: [T],
+  numbers: [Int],
+  items: [T],
+) {
+  require items.all_distinct(item => item), names(ordering, numbers, items)
+  require is_permutation(ordering, items), is_permutation(other, items)
+  claim layout_of(other, items).is_ascending(numbers) == (other == ordering)
+
+  layout = layout_of(other, items)
+  layout_finds_items(other, items)
+  permutation_size(ordering, items)
+  permutation_size(other, items)
+  permutation_distinct(ordering, items, item => item)
+  if layout.is_ascending(numbers) { places_have_no_gap(layout, numbers) }
+  if other == ordering {
+    prove every at, number in numbers { layout.place(number) == at }
+  }
+}
+
+proof fn spelled_ordering<T: Key + Copy + Owned>(
+  tree: PqTree<T>,
+  numbers: [Int],
+  ordering: [T],
+  index: Int,
+) {
+  require 0 <= index < tree.exact_count(), names(ordering, numbers, tree.item_list())
+  require if tree.root is some(root) {
+    rank.spells(numbers, root, index)
+  } else {
+    numbers.size == 0
+  }
+
+  claim tree.allows(ordering) and tree.index_of(ordering) == index
+  claim every other: List<T> {
+    if tree.allows(other) and tree.index_of(other) == index { other == ordering }
+  }
+
+  if tree.root is some(root) {
+    items = tree.item_list()
+    meaning.has_an_item(root)
+    permutation_size(numbers, items_in(root))
+    permutation_transitive(numbers, items_in(root), range_list(0, items.size))
+    named_items_permute(ordering, numbers, items)
+    only_its_layout_ascends(ordering, ordering, numbers, items)
+    prove every other: List<T> {
+      if tree.allows(other) and tree.index_of(other) == index { other == ordering }
+    } by {
+      only_its_layout_ascends(ordering, other, numbers, items)
+    }
+  }
+}
