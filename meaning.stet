@@ -14,6 +14,10 @@ pub spec fn items_in(tree: Node) -> [Int] {
 
 pub spec fn items_of(nodes: [Node]) -> [Int] { nodes.flat_map(child => items_in(child)) }
 
+pub spec fn has_items_below(tree: Node, end: Int) -> Bool {
+  every number in items_in(tree) { number < end }
+}
+
 // Whether the tree allows its items to be where the layout puts them.
 pub spec fn fits(tree: Node, layout: Layout) -> Bool {
   match tree {

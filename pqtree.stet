@@ -3,8 +3,10 @@
 
 pub module
 
+must only panic explicitly
+
 import ./layout as layouts { Layout, same_items }
-import ./meaning { fits, is_pile, items_in, items_of }
+import ./meaning { fits, has_items_below, is_pile, items_in, items_of }
 import ./node { Node, join }
 import ./rank
 import ./reduce { reduce }
@@ -27,6 +29,8 @@ DuplicateItem is Shown {
 
 // Returns a tree that allows these items in any order.
 pub fn PqTree.new(items: [T]) -> PqTree<T> fails DuplicateItem {
+  claim terminates
+  claim never panics
   claim fails == not items.all_distinct(item => item)
   claim if succeeds {
     result.item_list() == items
@@ -79,6 +83,8 @@ pub fn PqTree.add_group(edit self, group: [T]) fails Refusal {
 
   claim if fails { identical(self, old self) }
   claim @item_list() == (old self).item_list()
+  claim terminates
+  claim never panics except ["deep recursion"]
 
   var in_group = List.filled(@items.size, false)
   for position, item in group {
@@ -99,6 +105,8 @@ pub fn PqTree.add_group(edit self, group: [T]) fails Refusal {
 // going by the list that `new` was given, so it's that very list for as long as the tree allows it.
 pub fn PqTree.ordering(self) -> List<T> {
   claim @allows(result) and @index_of(result) == 0
+  claim terminates
+  claim never panics except ["deep recursion"]
 
   @ordering_at(0) else panic("a tree always allows an ordering")
 }
@@ -106,6 +114,8 @@ pub fn PqTree.ordering(self) -> List<T> {
 // Returns the ordering at this position in `orderings()`, without going through the earlier ones.
 // Returns none if the index is negative or isn't less than the count.
 pub fn PqTree.ordering_at(self, index: Int) -> List<T>? {
+  claim terminates
+  claim never panics except ["deep recursion"]
   claim (result is not none) == (0 <= index < @exact_count())
   claim if result is some(found) {
     @allows(found) and @index_of(found) == index and every other: List<T> {
@@ -154,6 +164,8 @@ TooLarge is Shown {
 pub fn PqTree.count(self) -> Int fails TooLarge {
   claim fails == (@exact_count() > Int.max_value())
   claim if succeeds { result == @exact_count() }
+  claim terminates
+  claim never panics except ["deep recursion"]
 
   root = @root else return 1
   rank.count(root) else fail TooLarge {}
@@ -167,6 +179,8 @@ pub type Shape<T: Owned> = item(T) | any_order(List<Shape<T>>) | reversible(List
 pub fn PqTree.shape(self) -> Shape<T>? { @shape_of(try @root) }
 
 fn PqTree.shape_of(self, subtree: Node) -> Shape<T> {
+  proved require has_items_below(subtree, @items.size)
+
   match subtree {
     :item(number) => :item(@items.key_at(number))
     :branch(branch) => {

@@ -7,7 +7,7 @@
 import ./layout as layouts {
   Layout, ends_with_of_join, has_member, has_other, same_items, together_of_join,
 }
-import ./meaning { fit_as, fits, is_join, is_pile, is_row, items_in, items_of }
+import ./meaning { fit_as, fits, has_items_below, is_join, is_pile, is_row, items_in, items_of }
 import ./node { Kind, Node, join }
 
 part proofs/rows, proofs/gathering
@@ -21,6 +21,7 @@ type Cover = outside | inside | mixed(List<Cover>)
 // Returns the tree that allows just those orderings of `root` in which the group is contiguous, or
 // none if there aren't any. `group` says of each item's number whether it's a member.
 pub fn reduce(root: Node, group: [Bool]) -> Node? {
+  proved require has_items_below(root, group.size)
   claim match result {
     some(reduced) => is_permutation(items_in(reduced), items_in(root)) and every layout: Layout {
       fits(reduced, layout) == (fits(root, layout) and layout.keeps_together(items_in(root), group))
@@ -34,6 +35,7 @@ pub fn reduce(root: Node, group: [Bool]) -> Node? {
 }
 
 fn survey(tree: Node, group: [Bool]) -> Cover {
+  proved require has_items_below(tree, group.size)
   claim describes(result, tree, group)
 
   match tree {
