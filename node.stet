@@ -21,10 +21,7 @@ pub fn join(kind: Kind, take children: List<Node>) -> Node {
   claim is_join(result, kind, old children)
 
   spec given = children
-  if children.size == 1 {
-    proof meaning.join_of_one(kind, children)
-    return children[0]
-  }
+  if children.size == 1 { return children[0] }
 
   match kind {
     :any_order => children.sort_by(child => child.first_item())

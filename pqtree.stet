@@ -15,6 +15,7 @@ part proofs/pqtree
 
 // There's no root if there are no items.
 pub type PqTree<T: Key + Copy + Owned> { items: Set<T>, root: Node? }
+  // The leaves have each item's number once.
   claim match @root {
     some(root) => is_permutation(items_in(root), range_list(0, @items.size))
     none => @items.size == 0
@@ -68,12 +69,15 @@ Refusal is Shown {
 // and nor does naming one twice. A refusal leaves the tree as it was.
 pub fn PqTree.add_group(edit self, group: [T]) fails Refusal {
   spec is_known = every item in group { (old self).item_list().has(item) }
+
+  // An accepted group rules out the orderings that split it, and no others.
   claim if succeeds {
     every ordering: List<T> {
       @allows(ordering) == ((old self).allows(ordering) and is_contiguous(group, ordering))
     }
   }
 
+  // A group of known items is refused only if every ordering that's left would split it.
   claim (fails :unknown_item(_)) == not is_known
   claim if fails :conflict {
     every ordering: List<T> {
@@ -88,9 +92,6 @@ pub fn PqTree.add_group(edit self, group: [T]) fails Refusal {
 
   var in_group = List.filled(@items.size, false)
   for position, item in group {
-    invariant marks(in_group, group[..position], @item_list())
-    invariant every earlier in group[..position] { @item_list().has(earlier) }
-
     number = @items.position(item) else fail :unknown_item(position)
     in_group[number] = true
   }

@@ -1,5 +1,5 @@
-// Rules about several calls, in a user's terms. They don't mention how a tree works, or even what
-// it "allows". This file has no "pub module" line, so the package's users can't import it.
+// Rules about several calls, in a user's terms, which don't depend on how a tree works inside.
+// This file has no "pub module" line, so the package's users can't import it.
 
 import ./pqtree { PqTree, is_contiguous }
 
@@ -26,13 +26,13 @@ spec fn History.is_fair(self) -> Bool {
   }
 }
 
+// Whatever groups are offered, the tree allows just the orderings that keep the accepted ones
+// together, and none of those would have kept a conflicting one together.
 pub fn offer_all(items: [Text], groups: [Group]) -> History {
   claim if succeeds { result.is_exact(items) and result.is_fair() }
 
   var history = History { tree: PqTree<Text>.new(items) }
   for group in groups {
-    invariant history.is_exact(items) and history.is_fair()
-
     history.tree.add_group(group) catch refusal {
       if refusal is :conflict { history.conflicting.push(group) }
       continue

@@ -22,6 +22,7 @@ pub fn count(tree: Node) -> Int? {
   :branch(branch) = tree else return 1
   var product = if branch.kind is :reversible { 2 } else { 1 }
   for at, child in branch.children {
+    // The product only grows, so if it overflows here then the whole count would too.
     invariant product == arrangements(branch.kind, at) * count_of(branch.children[..at])
 
     proof count_grows(branch.kind, branch.children, at, product)
@@ -56,12 +57,13 @@ pub fn spell(tree: Node, index: Index, edit out: List<Size>) -> Index {
       spec first_rest = rest
       proof children_weigh_less(branch.kind, branch.children, index)
       for at, child in row {
+        // The children so far have used up their digits, and been written as those digits say.
         invariant rest == first_rest / count_of(row[..at])
         invariant (old out).is_prefix_of(out) and spells_row(out[start..], row[..at], first_rest)
 
         spec before = out
 
-        // allow(deep-input): the row is the branch's own children, so this goes as deep as the tree.
+        // allow(deep-input): these are the branch's children, so it's only as deep as the tree.
         rest = spell(child, rest, edit out)
         proof spells_one_more(before, out, start, row, at, first_rest)
       }

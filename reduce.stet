@@ -4,9 +4,7 @@
 // - `row_of` asks how the group can be at one end of it, to meet the rest of the group next door.
 // Nothing is edited in place, so there's nothing to undo when a group turns out not to fit.
 
-import ./layout as layouts {
-  Layout, ends_with_of_join, has_member, has_other, same_items, together_of_join,
-}
+import ./layout as layouts { Layout, has_member, has_other, same_items, together_of_join }
 import ./meaning { fit_as, fits, has_items_below, is_join, is_pile, is_row, items_in, items_of }
 import ./node { Kind, Node, join }
 
@@ -42,7 +40,6 @@ fn survey(tree: Node, group: [Bool]) -> Cover {
     :item(number) => if group[number] { :inside } else { :outside }
     :branch(branch) => {
       covers = branch.children.map(child => survey(child, group))
-      proof covers_add_up(branch.children, covers, group)
       if are_outside(covers) {
         :outside
       } else if are_inside(covers) {
@@ -71,7 +68,6 @@ fn gather(tree: Node, cover: Cover, group: Group) -> Node? {
   proved require describes(cover, tree, group)
   claim gathers(result, :any_order, [tree], group)
 
-  proof tree_of_one(tree, group)
   :mixed(covers) = cover else return tree
   :branch(branch) = tree else panic("only a branch is mixed")
   children = branch.children
@@ -147,7 +143,6 @@ fn row_of(tree: Node, cover: Cover, group: Group) -> List<Node>? {
   proved require describes(cover, tree, group)
   claim lines_up(result, :any_order, [tree], group)
 
-  proof row_of_one(tree, group)
   :mixed(covers) = cover else return [tree]
   :branch(branch) = tree else panic("only a branch is mixed")
   match branch.kind {
@@ -215,6 +210,7 @@ fn sort_into_piles(children: [Node], covers: [Cover], group: Group) -> Piles? {
 
   var piles = Piles {}
   for at, child in children {
+    // Each child so far is in just one pile, and each mixed one has its row.
     invariant piles.hold(children[..at], group)
 
     match covers[at] {

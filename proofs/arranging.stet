@@ -9,18 +9,9 @@ proof fn two_digits(index: Int, a: Int, b: Int) {
   claim index % (a * b) == index % a + a * (index / a % b)
 }
 
-proof fn digits_are_unique(a: Int, low: Int, high: Int) {
-  require 0 <= low < a, high >= 0
-  claim (low + a * high) % a == low and (low + a * high) / a == high
-}
-
 proof fn digits_match(index: Int, a: Int, b: Int, low: Int, high: Int) {
   require index >= 0, 0 <= low < a, 0 <= high < b
   claim (index % (a * b) == low + a * high) == (index % a == low and index / a % b == high)
-
-  two_digits(index, a, b)
-  digits_are_unique(a, low, high)
-  digits_are_unique(a, index % a, index / a % b)
 }
 
 proof fn digits_fit(a: Int, b: Int, low: Int, high: Int) {
@@ -39,16 +30,11 @@ proof fn shuffle_step(row: [Node], at: Int, index: Int) {
   claim index / choices / factorial(choices - 1) == index / factorial(choices)
 
   two_digits(index, choices, factorial(choices - 1))
-  prove next[at + 1..] == unplaced(row[at..], index % choices)
-  prove next[..at + 1] == row[..at] + [row[chosen]]
 }
 
 proof fn placing_permutes(nodes: [Node], chosen: Int) {
   require 0 <= chosen < nodes.size
   claim is_permutation([nodes[chosen]] + unplaced(nodes, chosen), nodes)
-
-  prove [nodes[chosen]] + unplaced(nodes, chosen)
-    == nodes.with_item_at(chosen, nodes[0]).with_item_at(0, nodes[chosen])
 }
 
 proof fn shuffle_permutes(nodes: [Node], index: Int) {
@@ -56,7 +42,6 @@ proof fn shuffle_permutes(nodes: [Node], index: Int) {
   claim is_permutation(shuffled(nodes, index), nodes)
 
   if nodes.size > 0 and index >= 0 {
-    placing_permutes(nodes, index % nodes.size)
     shuffle_permutes(unplaced(nodes, index % nodes.size), index / nodes.size)
   }
 }
@@ -68,11 +53,6 @@ proof fn shuffle_ignores_high_digits(nodes: [Node], index: Int) {
 
   if nodes.size > 0 {
     two_digits(index, nodes.size, factorial(nodes.size - 1))
-    digits_are_unique(
-      nodes.size,
-      index % nodes.size,
-      index / nodes.size % factorial(nodes.size - 1),
-    )
     shuffle_ignores_high_digits(unplaced(nodes, index % nodes.size), index / nodes.size)
   }
 }
@@ -146,7 +126,6 @@ proof fn shuffle_is_chosen(nodes: [Node], index: Int, layout: Layout) {
     shuffle_permutes(rest, index / nodes.size)
     meaning.items_permuted(later, rest)
     meaning.row_of_parts([nodes[chosen]], later, [nodes[chosen]], rest, layout, true)
-    meaning.only_one(nodes[chosen], layout)
     leftmost_comes_first(nodes, chosen, layout)
     first = leftmost(nodes, layout)
     digits_match(
@@ -175,9 +154,5 @@ proof fn arrangement_is_chosen(kind: Kind, nodes: [Node], index: Int, layout: La
   } else {
     meaning.row_reversed(nodes, layout, true)
     meaning.has_an_item(nodes[0])
-    meaning.has_an_item(nodes[1])
-    prove not (is_row(nodes, layout, true) and is_row(nodes, layout, false)) by {
-      cases place_of(nodes[0], layout) < place_of(nodes[1], layout)
-    }
   }
 }

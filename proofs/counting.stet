@@ -15,10 +15,7 @@ proof fn factorial_grows(small: Int, large: Int) {
 proof fn count_of_join(a: [Node], b: [Node]) {
   claim count_of(a + b) == count_of(a) * count_of(b)
 
-  if b.size > 0 {
-    count_of_join(a, b[..b.size - 1])
-    prove (a + b)[..a.size + b.size - 1] == a + b[..b.size - 1]
-  }
+  if b.size > 0 { count_of_join(a, b[..b.size - 1]) }
 }
 
 proof fn count_grows(kind: Kind, nodes: [Node], at: Int, product: Int) {
@@ -30,8 +27,6 @@ proof fn count_grows(kind: Kind, nodes: [Node], at: Int, product: Int) {
   claim 1 <= widened <= next and count_in(nodes[at]) <= next
   claim next <= arrangements(kind, nodes.size) * count_of(nodes)
 
-  prove nodes == nodes[..at + 1] + nodes[at + 1..]
-  count_of_join(nodes[..at + 1], nodes[at + 1..])
   factorial_grows(at + 1, nodes.size)
   product_grows(
     arrangements(kind, at + 1),

@@ -15,25 +15,11 @@ spec fn stands_for(
   }
 }
 
-proof fn tree_of_one(tree: Node, group: [Bool]) {
-  claim if not is_mixed(items_in(tree), group) { is_tree_for(tree, :any_order, [tree], group) }
-  claim if tree is :branch(branch) {
-    items_of([tree]) == items_of(branch.children) and every layout: Layout {
-      can_gather(:any_order, [tree], group, layout)
-        == can_gather(branch.kind, branch.children, group, layout)
-    }
-  }
-}
-
 // What can't be gathered
 
 proof fn tree_needs_each_child(kind: Kind, nodes: [Node], group: [Bool]) {
   claim every child in nodes {
     if has_no_tree(:any_order, [child], group) { has_no_tree(kind, nodes, group) }
-  } by {
-    prove every layout: Layout {
-      if can_gather(kind, nodes, group, layout) { can_gather(:any_order, [child], group, layout) }
-    }
   }
 }
 
@@ -104,7 +90,6 @@ proof fn tree_needs_no_gap(nodes: [Node], covers: [Cover], first: Int, last: Int
   claim every i in first + 1..last {
     if covers[i] is not :inside { has_no_tree(:reversible, nodes, group) }
   } by {
-    covers_add_up(nodes, covers, group)
     prove every layout: Layout { not can_gather(:reversible, nodes, group, layout) } by {
       nothing_between(nodes, first, i, last, group, layout)
     }
@@ -121,10 +106,7 @@ proof fn pile_regathered(a: [Node], b: [Node], group: [Bool]) {
   } by {
     meaning.pile_permuted(a, b, layout)
     meaning.items_permuted(a, b)
-    same_items(layout, items_of(a), items_of(b), [], group, true)
   }
-
-  meaning.items_permuted(a, b)
 }
 
 spec fn all_have_members(nodes: [Node], group: [Bool]) -> Bool {
@@ -223,8 +205,6 @@ proof fn rows_meet(
       and layout.precedes(items_of(like_left), items_of(like_right), way))
 
   meaning.items_permuted(right.reversed(), right)
-  permutation_transitive(items_of(right.reversed()), items_of(right), items_of(like_right))
-  meaning.same_items_joined(left, right.reversed(), like_left, like_right)
   meaning.row_of_parts(left, right.reversed(), like_left, like_right, layout, way)
   meaning.row_reversed(right, layout, way)
 }
@@ -264,14 +244,6 @@ proof fn pile_meets_node(nodes: [Node], child: Node, left: [Node], right: [Node]
 proof fn two_are_touched(piles: Piles, nodes: [Node], covers: [Cover], group: [Bool]) {
   require piles.hold(nodes, group), describe(covers, nodes, group), is_spread(covers)
   claim piles.mixed.size + piles.inside.size >= 2
-
-  covers_add_up(nodes, covers, group)
-  prove nodes.count(child => has_member(items_in(child), group)) >= 2
-  permutation_filter(
-    piles.outside + piles.mixed + piles.inside,
-    nodes,
-    child => has_member(items_in(child), group),
-  )
 }
 
 proof fn piles_make_a_run(
@@ -317,7 +289,6 @@ proof fn run_joins_the_rest(piles: Piles, nodes: [Node], gathered: Node, group: 
   claim stands_for(:any_order, piles.outside + [gathered], :any_order, nodes, group)
 
   cover_of_nodes(piles.outside, group)
-  cover_of_nodes(piles.inside, group)
   run_among_others(piles.outside, piles.mixed + piles.inside, gathered, group)
   pile_regathered(piles.outside + (piles.mixed + piles.inside), nodes, group)
 }
@@ -337,17 +308,12 @@ proof fn gathered_rows_join(a: [Node], b: [Node], row_a: [Node], row_b: [Node], 
   require is_gathered_row(row_a, a, group), is_gathered_row(row_b, b, group)
   claim is_gathered_row(row_a + row_b, a + b, group)
 
-  meaning.same_items_joined(row_a, row_b, a, b)
-  meaning.items_of_join(a, b)
   prove every layout: Layout, way: Bool {
     is_row(row_a + row_b, layout, way)
       == (is_row(a + b, layout, way) and layout.keeps_together(items_of(a + b), group))
   } by {
     meaning.row_of_parts(row_a, row_b, a, b, layout, way)
     meaning.row_of_join(a, b, layout, way)
-    if layout.precedes(items_of(a), items_of(b), way) {
-      together_of_join(layout, items_of(a), items_of(b), group, way)
-    }
   }
 }
 
@@ -370,7 +336,6 @@ proof fn span_in_place(
   covers_add_up(nodes, covers, group)
   cover_of_nodes(before, group)
   cover_of_nodes(after, group)
-  prove not has_member(items_of(before), group) and not has_member(items_of(after), group)
   gathered_rows_join(before, span, before, row, group)
   gathered_rows_join(before + span, after, before + row, after, group)
   prove nodes == before + span + after
@@ -389,7 +354,6 @@ proof fn ends_meet(near: [Node], child: Node, left: [Node], right: [Node], group
         and layout.keeps_together(items_of(near + [child]), group))
   } by {
     rows_meet(left, right, near, [child], layout, way)
-    meaning.only_one(child, layout)
     meaning.row_of_join(near, [child], layout, way)
     if layout.precedes(items_of(near), items_in(child), way) {
       together_of_join(layout, items_of(near), items_in(child), group, way)
@@ -418,13 +382,9 @@ proof fn ends_face_each_other(
   near = [nodes[first]] + between
   covers_add_up(nodes, covers, group)
   cover_of_nodes(between, group)
-  cover_of_nodes(near, group)
-  prove is_fixed_row_for(left, [nodes[first]], group)
   fixed_rows_join([nodes[first]], between, left, between, group)
   ends_meet(near, nodes[last], left + between, right, group)
-  prove near + [nodes[last]] == nodes[first..last + 1]
   span_in_place(nodes, covers, first, last, left + between + right.reversed(), group)
-  prove row == nodes[..first] + (left + between + right.reversed()) + nodes[last + 1..]
 }
 
 // Either kind of branch, when one child has the whole group
@@ -442,15 +402,12 @@ proof fn gathers_in_one_child(
   claim stands_for(kind, nodes[..at] + [gathered] + nodes[at + 1..], kind, nodes, group)
 
   if kind is :reversible {
-    prove nodes[at..at + 1] == [nodes[at]]
     span_in_place(nodes, covers, at, at, [gathered], group)
   } else {
     others = nodes[..at] + nodes[at + 1..]
     rewritten = nodes[..at] + [gathered] + nodes[at + 1..]
-    covers_add_up(nodes, covers, group)
     cover_of_nodes(others, group)
     run_among_others(others, [nodes[at]], gathered, group)
-    prove nodes == nodes[..at] + [nodes[at]] + nodes[at + 1..]
     pile_regathered(others + [nodes[at]], nodes, group)
     meaning.items_permuted(rewritten, others + [gathered])
     prove every layout: Layout {

@@ -2,13 +2,6 @@
 
 part of layout
 
-pub proof fn precedes_of_join(layout: Layout, xs: [Int], ys: [Int], zs: [Int], way: Bool) {
-  claim layout.precedes(xs + ys, zs, way)
-    == (layout.precedes(xs, zs, way) and layout.precedes(ys, zs, way))
-  claim layout.precedes(zs, xs + ys, way)
-    == (layout.precedes(zs, xs, way) and layout.precedes(zs, ys, way))
-}
-
 pub proof fn same_items(layout: Layout, xs: [Int], ys: [Int], zs: [Int], group: [Bool], way: Bool) {
   require is_permutation(xs, ys)
   claim layout.precedes(xs, zs, way) == layout.precedes(ys, zs, way)
@@ -16,14 +9,6 @@ pub proof fn same_items(layout: Layout, xs: [Int], ys: [Int], zs: [Int], group: 
   claim has_member(xs, group) == has_member(ys, group)
   claim layout.ends_with(xs, group, way) == layout.ends_with(ys, group, way)
   claim layout.keeps_together(xs, group) == layout.keeps_together(ys, group)
-}
-
-pub proof fn ends_with_of_join(layout: Layout, xs: [Int], ys: [Int], group: [Bool], way: Bool) {
-  require layout.precedes(xs, ys, way)
-  claim layout.ends_with(xs + ys, group, way)
-    == (layout.ends_with(xs, group, way)
-      and layout.ends_with(ys, group, way)
-      and not (has_member(xs, group) and has_other(ys, group)))
 }
 
 pub proof fn together_of_join(layout: Layout, xs: [Int], ys: [Int], group: [Bool], way: Bool) {

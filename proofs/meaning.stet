@@ -16,11 +16,7 @@ pub proof fn only_one(tree: Node, layout: Layout) {
 pub proof fn has_an_item(tree: Node) {
   claim items_in(tree).size > 0
 
-  if tree is :branch(branch) {
-    has_an_item(branch.children[0])
-    items_of_join([branch.children[0]], branch.children[1..])
-    prove branch.children == [branch.children[0]] + branch.children[1..]
-  }
+  if tree is :branch(branch) { has_an_item(branch.children[0]) }
 }
 
 proof fn count_in_items(nodes: [Node], item: Int) {
@@ -35,8 +31,6 @@ pub proof fn items_permuted(a: [Node], b: [Node]) {
     items_of(a).count_of(item) == items_of(b).count_of(item)
   } by {
     count_in_items(a, item)
-    count_in_items(b, item)
-    permutation_sum(a, b, child => items_in(child).count_of(item))
   }
 }
 
@@ -54,11 +48,6 @@ pub proof fn row_of_join(a: [Node], b: [Node], layout: Layout, way: Bool) {
 
 pub proof fn row_reversed(nodes: [Node], layout: Layout, way: Bool) {
   claim is_row(nodes.reversed(), layout, way) == is_row(nodes, layout, not way)
-}
-
-pub proof fn join_of_one(kind: Kind, nodes: [Node]) {
-  require nodes.size == 1
-  claim is_join(nodes[0], kind, nodes)
 }
 
 // A branch may store its children in any order that it allows.
@@ -97,9 +86,6 @@ pub proof fn same_items_joined(a: [Node], b: [Node], like_a: [Node], like_b: [No
   require is_permutation(items_of(a), items_of(like_a)),
     is_permutation(items_of(b), items_of(like_b))
   claim is_permutation(items_of(a + b), items_of(like_a + like_b))
-
-  items_of_join(a, b)
-  items_of_join(like_a, like_b)
 }
 
 // Like `row_of_join`, where each half stands for other nodes that have the same items.
@@ -119,6 +105,4 @@ pub proof fn row_of_parts(
       and layout.precedes(items_of(like_a), items_of(like_b), way))
 
   row_of_join(a, b, layout, way)
-  same_items(layout, items_of(a), items_of(like_a), items_of(b), [], way)
-  same_items(layout, items_of(b), items_of(like_b), items_of(like_a), [], way)
 }

@@ -21,12 +21,6 @@ spec fn is_layout_of<T: Equal + Exact>(layout: Layout, ordering: [T], items: [T]
 proof fn layout_finds_items<T: Equal + Exact>(ordering: [T], items: [T]) {
   require items.all_distinct(item => item), is_permutation(ordering, items)
   claim is_layout_of(layout_of(ordering, items), ordering, items)
-
-  permutation_distinct(ordering, items, item => item)
-  permutation_has_same_items(ordering, items)
-  prove every number in 0..items.size {
-    layout_of(ordering, items).place(number) == (ordering.find(items[number]) else 0)
-  }
 }
 
 proof fn leaves_allow_anything<T: Key + Copy>(items: [T], leaves: [Node]) {
@@ -41,13 +35,6 @@ proof fn leaves_allow_anything<T: Key + Copy>(items: [T], leaves: [Node]) {
   } by {
     layout_finds_items(ordering, items)
   }
-
-  leaves_in_order(leaves)
-}
-
-proof fn leaves_in_order(leaves: [Node]) {
-  require every number in 0..leaves.size { items_in(leaves[number]) == [number] }
-  claim items_of(leaves) == range_list(0, leaves.size)
 }
 
 proof fn contiguous_in_layout<T: Equal + Exact>(
@@ -77,7 +64,6 @@ proof fn contiguous_by_number<T: Key + Copy>(
   } by {
     layout_finds_items(ordering, items)
     contiguous_in_layout(items, group, flags, ordering, layout_of(ordering, items))
-    same_items(layout_of(ordering, items), numbers, range_list(0, items.size), [], flags, true)
   }
 }
 
@@ -86,7 +72,6 @@ proof fn places_have_no_gap(layout: Layout, numbers: [Int]) {
   require layout.is_ascending(numbers),
     every number in numbers { 0 <= layout.place(number) < numbers.size }
   claim every at in 0..numbers.size { layout.place(numbers[at]) == at } by {
-    places_spread(layout, numbers, 0, at)
     places_spread(layout, numbers, at, numbers.size - 1)
   }
 }
@@ -111,7 +96,6 @@ proof fn named_items_permute<T: Exact>(ordering: [T], numbers: [Int], items: [T]
     items.size > 0
   claim is_permutation(ordering, items)
 
-  permutation_map(numbers, range_list(0, items.size), number => items.get(number) else items[0])
   prove identical(ordering, numbers.map(number => items.get(number) else items[0]))
   prove identical(items, range_list(0, items.size).map(number => items.get(number) else items[0]))
 }
@@ -128,13 +112,7 @@ proof fn only_its_layout_ascends<T: Equal + Exact>(
 
   layout = layout_of(other, items)
   layout_finds_items(other, items)
-  permutation_size(ordering, items)
-  permutation_size(other, items)
-  permutation_distinct(ordering, items, item => item)
   if layout.is_ascending(numbers) { places_have_no_gap(layout, numbers) }
-  if other == ordering {
-    prove every at, number in numbers { layout.place(number) == at }
-  }
 }
 
 proof fn spelled_ordering<T: Key + Copy + Owned>(
@@ -158,14 +136,7 @@ proof fn spelled_ordering<T: Key + Copy + Owned>(
   if tree.root is some(root) {
     items = tree.item_list()
     meaning.has_an_item(root)
-    permutation_size(numbers, items_in(root))
-    permutation_transitive(numbers, items_in(root), range_list(0, items.size))
     named_items_permute(ordering, numbers, items)
     only_its_layout_ascends(ordering, ordering, numbers, items)
-    prove every other: List<T> {
-      if tree.allows(other) and tree.index_of(other) == index { other == ordering }
-    } by {
-      only_its_layout_ascends(ordering, other, numbers, items)
-    }
   }
 }

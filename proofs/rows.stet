@@ -27,16 +27,6 @@ proof fn covers_add_up(nodes: [Node], covers: [Cover], group: [Bool]) {
   cover_of_nodes(nodes, group)
 }
 
-proof fn row_of_one(tree: Node, group: [Bool]) {
-  claim if not is_mixed(items_in(tree), group) { is_row_for([tree], :any_order, [tree], group) }
-  claim if tree is :branch(branch) {
-    items_of([tree]) == items_of(branch.children) and every layout: Layout, way: Bool {
-      can_end(:any_order, [tree], group, layout, way)
-        == can_end(branch.kind, branch.children, group, layout, way)
-    }
-  }
-}
-
 proof fn row_needs_each_child(kind: Kind, nodes: [Node], group: [Bool]) {
   claim every child in nodes {
     if has_no_row(:any_order, [child], group) { has_no_row(kind, nodes, group) }
@@ -57,10 +47,7 @@ proof fn pile_reordered(a: [Node], b: [Node], group: [Bool]) {
   } by {
     meaning.pile_permuted(a, b, layout)
     meaning.items_permuted(a, b)
-    same_items(layout, items_of(a), items_of(b), [], group, way)
   }
-
-  meaning.items_permuted(a, b)
 }
 
 // Of two mixed nodes, the first would have a member before one of the second's other items.
@@ -109,12 +96,9 @@ proof fn pile_ends_in_two(a: [Node], b: [Node], group: [Bool], layout: Layout, w
       and can_end(:any_order, b, group, layout, way)
       and layout.precedes(items_of(a), items_of(b), way))
 
-  meaning.items_of_join(a, b)
   meaning.pile_of_join(a, b, layout)
   meaning.precedes_each(a, b, layout, way)
-  if layout.precedes(items_of(a), items_of(b), way) {
-    ends_with_of_join(layout, items_of(a), items_of(b), group, way)
-  } else {
+  if not layout.precedes(items_of(a), items_of(b), way) {
     prove every i in 0..a.size {
       every j in 0..b.size {
         if can_end(:any_order, a + b, group, layout, way) {
@@ -132,7 +116,6 @@ proof fn rows_of_piles_join(a: [Node], b: [Node], row_a: [Node], row_b: [Node], 
   require is_row_for(row_a, :any_order, a, group), is_row_for(row_b, :any_order, b, group)
   claim is_row_for(row_a + row_b, :any_order, a + b, group)
 
-  meaning.same_items_joined(row_a, row_b, a, b)
   prove every layout: Layout, way: Bool {
     is_row(row_a + row_b, layout, way) == can_end(:any_order, a + b, group, layout, way)
   } by {
@@ -163,8 +146,6 @@ proof fn piles_line_up(
   cover_of_nodes(piles.inside, group)
   bundle_lines_up(before, piles.outside, group)
   bundle_lines_up(after, piles.inside, group)
-  prove piles.rows.size == 0 or piles.mixed == [piles.mixed[0]]
-  prove is_row_for(middle, :any_order, piles.mixed, group)
   rows_of_piles_join(piles.outside, piles.mixed, before, middle, group)
   rows_of_piles_join(piles.outside + piles.mixed, piles.inside, before + middle, after, group)
   pile_reordered(piles.outside + piles.mixed + piles.inside, nodes, group)
@@ -183,17 +164,12 @@ proof fn fixed_rows_join(a: [Node], b: [Node], row_a: [Node], row_b: [Node], gro
   require is_fixed_row_for(row_a, a, group), is_fixed_row_for(row_b, b, group)
   claim is_fixed_row_for(row_a + row_b, a + b, group)
 
-  meaning.same_items_joined(row_a, row_b, a, b)
-  meaning.items_of_join(a, b)
   prove every layout: Layout, way: Bool {
     is_row(row_a + row_b, layout, way)
       == (is_row(a + b, layout, way) and layout.ends_with(items_of(a + b), group, way))
   } by {
     meaning.row_of_parts(row_a, row_b, a, b, layout, way)
     meaning.row_of_join(a, b, layout, way)
-    if layout.precedes(items_of(a), items_of(b), way) {
-      ends_with_of_join(layout, items_of(a), items_of(b), group, way)
-    }
   }
 }
 
@@ -201,8 +177,6 @@ proof fn row_in_place(before: [Node], child: Node, after: [Node], row: [Node], g
   require not has_member(items_of(before), group), not has_other(items_of(after), group)
   require is_row_for(row, :any_order, [child], group)
   claim is_fixed_row_for(before + row + after, before + [child] + after, group)
-
-  prove is_fixed_row_for(row, [child], group)
 
   fixed_rows_join(before, [child], before, row, group)
   fixed_rows_join(before + [child], after, before + row, after, group)
@@ -221,7 +195,6 @@ proof fn faces_one_way(before: [Node], child: Node, after: [Node], row: [Node], 
   row_in_place(before, child, after, row, group)
   cover_of_nodes(before, group)
   cover_of_nodes(after, group)
-  cover_of_nodes(nodes, group)
   later = max(before.size, 1)
   prove has_member(items_in(nodes[later]), group) and has_other(items_in(nodes[0]), group)
   prove every layout: Layout, way: Bool {
@@ -239,10 +212,8 @@ proof fn lines_up_forward(nodes: [Node], covers: [Cover], at: Int, row: [Node], 
   require is_row_for(row, :any_order, [nodes[at]], group)
   claim is_row_for(nodes[..at] + row + nodes[at + 1..], :reversible, nodes, group)
 
-  covers_add_up(nodes, covers, group)
   cover_of_nodes(nodes[..at], group)
   cover_of_nodes(nodes[at + 1..], group)
-  prove nodes == nodes[..at] + [nodes[at]] + nodes[at + 1..]
   faces_one_way(nodes[..at], nodes[at], nodes[at + 1..], row, group)
 }
 
@@ -261,7 +232,6 @@ proof fn lines_up_backward(nodes: [Node], covers: [Cover], at: Int, row: [Node],
 
   before = nodes[at + 1..].reversed()
   after = nodes[..at].reversed()
-  covers_add_up(nodes, covers, group)
   cover_of_nodes(before, group)
   cover_of_nodes(after, group)
   prove nodes.reversed() == before + [nodes[at]] + after
@@ -272,7 +242,6 @@ proof fn lines_up_backward(nodes: [Node], covers: [Cover], at: Int, row: [Node],
       == can_end(:reversible, nodes, group, layout, way)
   } by {
     meaning.row_reversed(nodes, layout, true)
-    meaning.row_reversed(nodes, layout, false)
     same_items(layout, items_of(nodes.reversed()), items_of(nodes), [], group, way)
   }
 }

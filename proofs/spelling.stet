@@ -22,7 +22,6 @@ proof fn children_weigh_less(kind: Kind, nodes: [Node], index: Int) {
   claim every child in arranged(kind, nodes, index) { weight(child) <= total }
 
   arranging_permutes(kind, nodes, index)
-  permutation_sum(arranged(kind, nodes, index), nodes, child => weight(child))
 }
 
 proof fn count_permuted(a: [Node], b: [Node]) {
@@ -30,16 +29,12 @@ proof fn count_permuted(a: [Node], b: [Node]) {
   decreases a.size
   claim count_of(a) == count_of(b)
 
-  permutation_size(a, b)
-  permutation_has_same_items(a, b)
   if a.size > 0 {
     last = a[a.size - 1]
     if b.find_where(child => identical(child, last)) is some(at) {
-      prove a == a[..a.size - 1] + [last] and b == b[..at] + [last] + b[at + 1..]
       count_permuted(a[..a.size - 1], b[..at] + b[at + 1..])
       count_of_join(b[..at], b[at + 1..])
       count_of_join(b[..at] + [last], b[at + 1..])
-      count_of_join(b[..at], [last])
     }
   }
 }
@@ -85,11 +80,6 @@ spec fn spells_row(numbers: [Int], row: [Node], index: Int) -> Bool {
   }
 }
 
-proof fn ascending_of_join(layout: Layout, xs: [Int], ys: [Int]) {
-  claim layout.is_ascending(xs + ys)
-    == (layout.is_ascending(xs) and layout.is_ascending(ys) and layout.precedes(xs, ys, true))
-}
-
 proof fn spells_one_more(
   before: [Int],
   after: [Int],
@@ -109,24 +99,14 @@ proof fn spells_one_more(
   ys = after[before.size..]
   prove after[start..] == xs + ys and row[..at + 1] == done + [row[at]]
   two_digits(index, count_of(done), count_in(row[at]))
-  meaning.items_of_join(done, [row[at]])
   prove every layout: Layout {
     layout.is_ascending(xs + ys)
       == (is_row(row[..at + 1], layout, true)
         and index % count_of(row[..at + 1]) == rank_of(row[..at + 1], layout))
   } by {
-    ascending_of_join(layout, xs, ys)
-    meaning.only_one(row[at], layout)
     meaning.row_of_join(done, [row[at]], layout, true)
     same_items(layout, xs, items_of(done), ys, [], true)
     same_items(layout, ys, items_in(row[at]), items_of(done), [], true)
-    digits_match(
-      index,
-      count_of(done),
-      count_in(row[at]),
-      rank_of(done, layout),
-      rank_in(row[at], layout),
-    )
   }
 }
 
@@ -156,7 +136,6 @@ proof fn spells_branch(numbers: [Int], tree: Node, row: [Node], index: Int) {
       choice = choice_of(kind, nodes, layout)
       arrangement_is_chosen(kind, nodes, index, layout)
       arranging_permutes(kind, nodes, choice)
-      count_permuted(arranged(kind, nodes, choice), nodes)
       digits_match(
         index,
         radix,
