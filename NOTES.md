@@ -11,3 +11,11 @@
 5. A refusal leaves the tree as it was.
 6. A count is exact, or I'm told that it's too large.
 7. The list has every allowed ordering, and has none twice.
+
+## Other rules
+- A group is a set, so naming an item twice in it is the same as naming it once.
+- A group of no items or of one is always accepted, provided that its item is known.
+- An unknown item is reported before any conflict. The position is that of the first unknown item in the group, or for `DuplicateItem` of the first repeat, counting from 0.
+- An ordering and its reverse are two orderings.
+- A tree of no items allows one ordering, which is empty.
+- The list starts with `ordering()`. The rest are in no promised order, but it's the same for the same items and accepted groups.

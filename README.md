@@ -1,2 +1,60 @@
 # pqtree
-A PQ-tree, which represents every ordering of your items in which each required group is contiguous.
+Finds the orders in which your items can go when some groups of them have to stay side by side, such as a table's columns under their headings, or a book's chapters. Groups may overlap. You add them one at a time, and the package keeps a PQ-tree that stands for every ordering that's left, however many there are.
+
+Add it to your project with `stet add PATH/TO/THIS/FOLDER local/pqtree`.
+
+```stet
+import local/pqtree { PqTree }
+
+fn main() {
+  var tree = PqTree<Text>.new(["name", "price", "weight", "tax"])
+  tree.add_group(["price", "tax"])
+  tree.add_group(["name", "price"])
+  Console.print(tree.ordering().join(", "))  // name, price, tax, weight
+  Console.print("{tree.count()} orderings of {tree.outline()}")  // 4 orderings of ([name price tax] weight)
+
+  // Price already has two neighbors, so this group is refused, and the tree stays as it was.
+  tree.add_group(["price", "weight"]) catch refusal { Console.print("{refusal}") }
+
+  for ordering in tree.orderings() { Console.print(ordering.join(", ")) }
+}
+```
+demo/main.stet is a longer example. An item can be any value that owns its data and can be copied and put in a Set, such as a Text, an Int or a record of those.
+
+| Call | What it does |
+|-|-|
+| `PqTree<T>.new(items)` | Makes a tree that allows any order. It fails with `DuplicateItem` if two items are equal. |
+| `add_group(group)` | Requires these items to be side by side, in any order. It fails with `:conflict` if they can't be, or with `:unknown_item(position)`. |
+| `ordering()` | Returns one allowed ordering. It's your own order if that's allowed, and otherwise the first in dictionary order, going by your list. |
+| `count()` | Returns how many orderings are allowed, or fails with `TooLarge` if there are more than 2^63 - 1. |
+| `orderings()` | Iterates over them all, one at a time, even if there are too many to count. |
+| `ordering_at(index)` | Jumps to one of those, or returns none if the index is out of range. |
+| `shape()` | Returns the tree as `:item`, `:any_order` and `:reversible` nodes, or none if there are no items. |
+| `outline()` | Writes the tree for a person to read. What's in `( )` may go in any order, and what's in `[ ]` may only be reversed. |
+
+A group can't be removed. To try one out or to undo it, keep a `copy` of the tree.
+
+## Speed
+Adding a group, or making an ordering, takes time roughly in proportion to the number of items in the tree, however small the group is. bench/main.stet adds about as many groups as there are items. That takes 20 to 60 ms in all for 1,000 items, and 2 to 6 s for 10,000.
+
+The calls recurse as deep as the groups are nested. A native program's stack holds 100,000 levels, which it takes billions of group members to build. A browser's holds far fewer.
+
+## What's proved
+- The tree allows exactly the orderings of your items in which every accepted group is contiguous.
+- A group of known items is refused only if no such ordering keeps it together too, and a refusal leaves the tree unchanged.
+- `ordering` returns an allowed ordering. `ordering_at` gives each allowed ordering at just one index, with no gaps, and gives nothing else. `orderings` steps through those indexes from 0.
+- `count` is exactly the number of allowed orderings, and fails only if that doesn't fit in an Int.
+- `new` fails only for a repeated item.
+- `new`, `add_group`, `ordering`, `ordering_at` and `count` always end, and don't panic unless the stack or the memory runs out.
+
+The claims are in pqtree.stet, and proved.stet joins them up over any series of groups. They're checked for items that are Ints or Texts.
+
+## What's only tested
+- That `ordering` is the first in dictionary order.
+- What `shape` and `outline` return, and that the shape doesn't depend on the order in which the groups were added.
+- The positions and the messages in failures.
+
+tests/model.tests tries every group on every tree of up to six items, against a plain list of all the orderings. test/large.sh runs 10,000 items.
+
+## The code
+node.stet is the tree, reduce.stet rewrites it for a group, and rank.stet counts and numbers its orderings. layout.stet and meaning.stet define words for the claims, and proofs/ has the lemmas.
