@@ -35,7 +35,7 @@ demo/main.stet is a longer example. An item can be any value that owns its data 
 A group can't be removed. To try one out or to undo it, keep a `copy` of the tree.
 
 ## Speed
-Adding a group, or making an ordering, takes time roughly in proportion to the number of items in the tree, however small the group is. bench/main.stet adds about as many groups as there are items. That takes 20 to 60 ms in all for 1,000 items, and 2 to 6 s for 10,000.
+Adding a group, or making an ordering, takes time roughly in proportion to the number of items in the tree, however small the group is. bench/main.stet adds about as many groups as there are items. That takes 20 to 60 ms in all for 1,000 items, and 2 to 8 s for 10,000.
 
 The calls recurse as deep as the groups are nested. A native program's stack holds 100,000 levels, which it takes billions of group members to build. A browser's holds far fewer.
 
