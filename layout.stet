@@ -33,6 +33,32 @@ pub spec fn Layout.is_ascending(self, xs: [Int]) -> Bool {
   }
 }
 
+// The layout starts with the first few of xs, in that order, and has the rest of xs after them.
+pub spec fn Layout.starts_like(self, xs: [Int], count: Int) -> Bool {
+  every j in 0..xs.size {
+    every i in 0..j {
+      if i < count { @is_before(xs[i], xs[j], true) }
+    }
+  }
+}
+
+// The layout has none of `xs[from..]` before this item.
+pub spec fn Layout.leads(self, item: Int, xs: [Int], from: Int) -> Bool {
+  every at in 0..xs.size {
+    if at >= from { @place(item) <= @place(xs[at]) }
+  }
+}
+
+// Where the layout first departs from xs, it has a higher number. So it doesn't come before xs in
+// dictionary order.
+pub spec fn Layout.is_no_earlier(self, xs: [Int]) -> Bool {
+  every next in 0..xs.size {
+    every at in 0..next {
+      if @starts_like(xs, at) and @leads(xs[next], xs, at) { xs[at] <= xs[next] }
+    }
+  }
+}
+
 pub spec fn is_member(item: Int, group: [Bool]) -> Bool { 0 <= item < group.size and group[item] }
 
 pub spec fn has_member(xs: [Int], group: [Bool]) -> Bool {

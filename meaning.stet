@@ -3,7 +3,7 @@
 import ./layout as layouts { Layout, same_items }
 import ./node { Kind, Node }
 
-part proofs/meaning
+part proofs/meaning, proofs/dictionary
 
 pub spec fn items_in(tree: Node) -> [Int] {
   match tree {
@@ -13,6 +13,23 @@ pub spec fn items_in(tree: Node) -> [Int] {
 }
 
 pub spec fn items_of(nodes: [Node]) -> [Int] { nodes.flat_map(child => items_in(child)) }
+
+pub spec fn first_in(tree: Node) -> Int {
+  match tree {
+    :item(number) => number
+    :branch(branch) => first_in(branch.children[0])
+  }
+}
+
+// Of the orders that a branch of this kind allows, the nodes are in the one that starts lowest.
+pub spec fn is_lowest_first(kind: Kind, nodes: [Node]) -> Bool {
+  match kind {
+    :any_order => every j in 0..nodes.size {
+      every i in 0..j { first_in(nodes[i]) <= first_in(nodes[j]) }
+    }
+    :reversible => nodes.size == 0 or first_in(nodes[0]) <= first_in(nodes[nodes.size - 1])
+  }
+}
 
 pub spec fn has_items_below(tree: Node, end: Int) -> Bool {
   every number in items_in(tree) { number < end }

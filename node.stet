@@ -1,6 +1,6 @@
 // The tree itself. It knows each item only by its number, which is its position in the user's list.
 
-import ./meaning { is_join }
+import ./meaning { first_in, is_join, is_lowest_first }
 
 // A branch never changes once it's built, so a rewritten tree shares the parts that it didn't
 // touch.
@@ -11,6 +11,8 @@ pub type Kind = any_order | reversible
 
 pub type Branch { pub readonly kind: Kind, pub readonly children: List<Node>, first_item: Size }
   where children.size >= 2
+  claim @first_item == first_in(@children[0])
+  claim is_lowest_first(@kind, @children)
 
 // Puts some nodes under one branch, or returns the node itself if there's only one.
 //
@@ -37,6 +39,8 @@ pub fn join(kind: Kind, take children: List<Node>) -> Node {
 }
 
 fn Node.first_item(self) -> Size {
+  claim result == first_in(self)
+
   match self {
     :item(number) => number
     :branch(branch) => branch.first_item

@@ -106,10 +106,17 @@ pub fn PqTree.add_group(edit self, group: [T]) fails Refusal {
 // going by the list that `new` was given, so it's that very list for as long as the tree allows it.
 pub fn PqTree.ordering(self) -> List<T> {
   claim @allows(result) and @index_of(result) == 0
+  claim every other: List<T> {
+    if @allows(other) { is_no_later(result, other, @item_list()) }
+  }
+
+  claim if @allows(@item_list()) { result == @item_list() }
   claim terminates
   claim never panics except ["deep recursion"]
 
-  @ordering_at(0) else panic("a tree always allows an ordering")
+  first = @ordering_at(0) else panic("a tree always allows an ordering")
+  proof stored_ordering_comes_first(self, first)
+  first
 }
 
 // Returns the ordering at this position in `orderings()`, without going through the earlier ones.
@@ -123,6 +130,8 @@ pub fn PqTree.ordering_at(self, index: Int) -> List<T>? {
       if @allows(other) and @index_of(other) == index { other == found }
     }
   }
+
+  claim if index == 0 { result is some(found) and found == @stored_ordering() }
 
   if index < 0 { return none }
   var numbers = List<Size>()
@@ -249,6 +258,26 @@ pub spec fn is_contiguous<T: Equal + Exact>(group: [T], ordering: [T]) -> Bool {
       }
     }
   }
+}
+
+// Where two orderings first differ, `a` has the item that's earlier in `items`.
+pub spec fn is_no_later<T: Equal + Exact>(a: [T], b: [T], items: [T]) -> Bool {
+  a.size == b.size and every at in 0..a.size {
+    if a[..at] == b[..at] {
+      items.find(a[at]) is some(i) and items.find(b[at]) is some(j) and i <= j
+    }
+  }
+}
+
+// The leaves, from left to right.
+spec fn PqTree.stored_ordering(self) -> [T] {
+  root = @root else return []
+  items_named(items_in(root), @item_list())
+}
+
+spec fn items_named<T: Exact>(numbers: [Int], items: [T]) -> [T] {
+  first = items.first() else return []
+  numbers.map(number => items.get(number) else first)
 }
 
 spec fn layout_of<T: Equal + Exact>(ordering: [T], items: [T]) -> Layout {

@@ -40,6 +40,7 @@ pub fn spell(tree: Node, index: Index, edit out: List<Size>) -> Index {
   claim terminates
   claim result == index / count_in(tree)
   claim (old out).is_prefix_of(out) and spells(out[old out.size..], tree, index)
+  claim if index == 0 { out == old out + items_in(tree) }
 
   spec start = out.size
   match tree {
@@ -60,6 +61,7 @@ pub fn spell(tree: Node, index: Index, edit out: List<Size>) -> Index {
         // The children so far have used up their digits, and been written as those digits say.
         invariant rest == first_rest / count_of(row[..at])
         invariant (old out).is_prefix_of(out) and spells_row(out[start..], row[..at], first_rest)
+        invariant if index == 0 { rest == 0 and out == old out + items_of(row[..at]) }
 
         spec before = out
 
@@ -152,6 +154,7 @@ spec fn arranged(kind: Kind, nodes: [Node], index: Int) -> [Node] {
 
 spec fn shuffled(nodes: [Node], index: Int) -> [Node] {
   decreases nodes.size
+  claim if index == 0 { result == nodes }
 
   if nodes.size == 0 or index < 0 { return nodes }
   chosen = index % nodes.size

@@ -140,3 +140,112 @@ proof fn spelled_ordering<T: Key + Copy + Owned>(
     only_its_layout_ascends(ordering, ordering, numbers, items)
   }
 }
+
+proof fn stored_ordering_is_allowed<T: Key + Copy + Owned>(tree: PqTree<T>) {
+  spec stored = tree.stored_ordering()
+  claim tree.allows(stored)
+  claim if tree.root is some(root) {
+    names(stored, items_in(root), tree.item_list())
+      and layout_of(stored, tree.item_list()).is_ascending(items_in(root))
+  }
+
+  if tree.root is some(root) {
+    items = tree.item_list()
+    meaning.has_an_item(root)
+    named_items_permute(stored, items_in(root), items)
+    only_its_layout_ascends(stored, stored, items_in(root), items)
+    meaning.stored_order_fits(root, layout_of(stored, items))
+  }
+}
+
+proof fn no_later_at<T: Equal + Exact>(
+  first: [T],
+  other: [T],
+  numbers: [Int],
+  items: [T],
+  layout: Layout,
+  at: Int,
+) {
+  require items.all_distinct(item => item), is_permutation(numbers, range_list(0, items.size))
+  require names(first, numbers, items), other.size == items.size, is_layout_of(layout, other, items)
+  require layout.is_no_earlier(numbers), 0 <= at < first.size, first[..at] == other[..at]
+  claim items.find(first[at]) is some(i) and items.find(other[at]) is some(j) and i <= j
+
+  prove every i in 0..at { layout.place(numbers[i]) == i } by {
+    prove first[..at][i] == other[..at][i]
+    prove any number in 0..items.size { layout.place(number) == i }
+  }
+
+  prove every j in 0..numbers.size {
+    every i in 0..j { numbers[i] != numbers[j] }
+  }
+
+  prove every j in at..numbers.size { layout.place(numbers[j]) >= at } by {
+    i = layout.place(numbers[j])
+    if i < at { prove items[numbers[i]] == items[numbers[j]] }
+  }
+
+  prove layout.starts_like(numbers, at)
+  prove any number in 0..items.size { layout.place(number) == at }
+  prove items.find(first[at]) == some(numbers[at])
+
+  if items.find(other[at]) is some(number) {
+    prove layout.place(number) == at
+    prove range_list(0, items.size)[number] == number
+    prove numbers.has(number)
+    prove layout.leads(number, numbers, at)
+  }
+}
+
+proof fn own_order_comes_first<T: Equal + Exact>(first: [T], items: [T], end: Int) {
+  require items.all_distinct(item => item), is_permutation(first, items)
+  require is_no_later(first, items, items), 0 <= end <= items.size
+  decreases end
+  claim first[..end] == items[..end]
+
+  if end > 0 {
+    at = end - 1
+    own_order_comes_first(first, items, at)
+    prove first.all_distinct(item => item)
+    if items.find(first[at]) is some(i) and i < at { prove first[..at][i] == items[..at][i] }
+    prove first[at] == items[at]
+  }
+}
+
+proof fn stored_ordering_is_no_later<T: Key + Copy + Owned>(tree: PqTree<T>, other: [T]) {
+  require tree.allows(other)
+  claim is_no_later(tree.stored_ordering(), other, tree.item_list())
+
+  stored_ordering_is_allowed(tree)
+  if tree.root is some(root) {
+    items = tree.item_list()
+    first = tree.stored_ordering()
+    layout = layout_of(other, items)
+    layout_finds_items(other, items)
+    meaning.stored_order_comes_first(root, layout)
+    prove every at in 0..first.size {
+      if first[..at] == other[..at] {
+        items.find(first[at]) is some(i) and items.find(other[at]) is some(j) and i <= j
+      }
+    } by {
+      no_later_at(first, other, items_in(root), items, layout, at)
+    }
+  }
+}
+
+proof fn stored_ordering_comes_first<T: Key + Copy + Owned>(tree: PqTree<T>, first: [T]) {
+  require first == tree.stored_ordering()
+
+  spec items = tree.item_list()
+  claim every other: List<T> {
+    if tree.allows(other) { is_no_later(first, other, items) }
+  } by {
+    stored_ordering_is_no_later(tree, other)
+  }
+
+  claim if tree.allows(items) { first == items } by {
+    stored_ordering_is_allowed(tree)
+    stored_ordering_is_no_later(tree, items)
+    own_order_comes_first(first, items, items.size)
+  }
+}

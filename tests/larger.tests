@@ -1,0 +1,66 @@
+// Tries trees that have too many orderings for the model to list.
+
+import pqtree { PqTree }
+import random { Rng }
+
+// The groups are all runs of one hidden ordering, so they fit together. The items aren't sorted, so
+// an item's value says nothing about its position.
+data Puzzle { items: List<Int>, groups: List<List<Int>> }
+
+fn shuffled<T: Copy + Owned>(values: [T], edit rng: Rng) -> List<T> {
+  var mixed = copy values
+  rng.shuffle(edit mixed)
+  mixed
+}
+
+fn Puzzle.new(edit rng: Rng) -> Puzzle {
+  items = shuffled(List.filled_by(8 + rng.below(33), item => item), edit rng)
+  hidden = shuffled(items, edit rng)
+  var groups = List<List<Int>>()
+  for _ in 0..rng.below(items.size) {
+    // Mostly short groups, with a few long ones, make a tree of several levels.
+    size = 2 + rng.below(if rng.chance(0.7) { 3 } else { items.size - 1 })
+    start = rng.below(items.size - size + 1)
+    groups.push(shuffled(hidden[start..start + size], edit rng))
+  }
+
+  Puzzle { items, groups }
+}
+
+fn Puzzle.tree(self) -> PqTree<Int> {
+  var tree = PqTree<Int>.new(@items)
+  for group in @groups { tree.add_group(group) }
+  tree
+}
+
+// Finds the first ordering from refusals alone. A marker is pinned to one end of the items, and
+// each place after it gets the earliest item that isn't refused there.
+fn Puzzle.first_by_trial(self) -> List<Int> {
+  marker = -1
+  var tree = Puzzle { items: @items + [marker], groups: @groups + [@items] }.tree()
+  var placed: List<Int> = [marker]
+  for _ in @items {
+    for item in @items.filter(item => not placed.has(item)) {
+      tree.add_group(placed + [item]) catch :conflict { continue }
+      placed.push(item)
+      break
+    }
+  }
+
+  placed[1..]
+}
+
+test "a larger tree's ordering is the first in dictionary order" (seed: Int) {
+  var rng = random.new(seed)
+  puzzle = Puzzle.new(edit rng)
+  expect puzzle.tree().ordering() == puzzle.first_by_trial()
+}
+
+test "a larger tree keeps the user's own order if that's allowed" (seed: Int) {
+  var rng = random.new(seed)
+  puzzle = Puzzle.new(edit rng)
+  tree = puzzle.tree()
+  end = tree.count() catch _ { Int.max_value() }
+  own = tree.ordering_at(rng.below(end)) else panic("the index is below the count")
+  expect Puzzle { ..puzzle, items: own }.tree().ordering() == own
+}
