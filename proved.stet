@@ -26,22 +26,81 @@ spec fn History.is_fair(self) -> Bool {
   }
 }
 
+spec fn is_known(group: Group, items: [Text]) -> Bool {
+  every item in group { items.has(item) }
+}
+
+// Some ordering keeps this group together along with the earlier ones.
+spec fn can_join(group: Group, items: [Text], earlier: [Group]) -> Bool {
+  any ordering: List<Text> {
+    is_solution(ordering, items, earlier) and is_contiguous(group, ordering)
+  }
+}
+
+// The groups that have to be accepted if these are offered in turn.
+spec fn accepted_of(items: [Text], groups: [Group]) -> [Group] {
+  group = groups.last() else return []
+  earlier = accepted_of(items, groups[..groups.size - 1])
+  if is_known(group, items) and can_join(group, items, earlier) {
+    earlier + [group]
+  } else {
+    earlier
+  }
+}
+
+// The groups that have to be refused for a conflict.
+spec fn conflicting_of(items: [Text], groups: [Group]) -> [Group] {
+  group = groups.last() else return []
+  before = groups[..groups.size - 1]
+  earlier = conflicting_of(items, before)
+  conflicts = is_known(group, items) and not can_join(group, items, accepted_of(items, before))
+  if conflicts { earlier + [group] } else { earlier }
+}
+
 // Whatever groups are offered, the tree allows just the orderings that keep the accepted ones
 // together, and none of those would have kept a conflicting one together.
 pub fn offer_all(items: [Text], groups: [Group]) -> History {
   claim if succeeds { result.is_exact(items) and result.is_fair() }
 
+  // No group is skipped or made up, and each is accepted if it can be.
+  claim if succeeds {
+    result.accepted == accepted_of(items, groups)
+      and result.conflicting == conflicting_of(items, groups)
+  }
+
+  claim fails == not items.all_distinct(item => item)
+  claim if succeeds { result.tree.item_list() == items }
+
   var history = History { tree: PqTree<Text>.new(items) }
-  for group in groups {
+  for at, group in groups {
+    invariant history.tree.item_list() == items
+    invariant history.is_exact(items)
+    invariant history.is_fair()
+    invariant history.accepted == accepted_of(items, groups[..at])
+    invariant history.conflicting == conflicting_of(items, groups[..at])
+
     history.tree.add_group(group) catch refusal {
       if refusal is :conflict { history.conflicting.push(group) }
       continue
     }
 
+    proof pqtree.allows_an_ordering(history.tree)
+    prove can_join(group, items, history.accepted)
     history.accepted.push(group)
   }
 
   history
+}
+
+// If one ordering keeps all the groups together, they're all accepted, however they're offered.
+pub proof fn groups_that_fit_are_accepted(items: [Text], groups: [Group], ordering: List<Text>) {
+  require is_solution(ordering, items, groups), every group in groups { is_known(group, items) }
+  decreases groups.size
+  claim accepted_of(items, groups) == groups and conflicting_of(items, groups).size == 0
+
+  if groups.size > 0 {
+    groups_that_fit_are_accepted(items, groups[..groups.size - 1], ordering)
+  }
 }
 
 // No ordering that's handed out splits an accepted group, or loses or repeats an item.

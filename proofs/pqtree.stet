@@ -249,3 +249,9 @@ proof fn stored_ordering_comes_first<T: Key + Copy + Owned>(tree: PqTree<T>, fir
     own_order_comes_first(first, items, items.size)
   }
 }
+
+pub proof fn allows_an_ordering<T: Key + Copy + Owned>(tree: PqTree<T>) {
+  claim any ordering: List<T> { tree.allows(ordering) }
+
+  stored_ordering_is_allowed(tree)
+}
