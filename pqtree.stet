@@ -6,12 +6,12 @@ pub module
 must only panic explicitly
 
 import ./layout as layouts { Layout, same_items }
-import ./meaning { fits, has_items_below, is_pile, items_in, items_of }
+import ./meaning { fits, has_items_below, is_pile, is_row, items_in, items_of }
 import ./node { Node, join }
 import ./rank
 import ./reduce { reduce }
 
-part proofs/pqtree
+part proofs/pqtree, proofs/shape
 
 // There's no root if there are no items.
 pub type PqTree<T: Key + Copy + Owned> { items: Set<T>, root: Node? }
@@ -186,10 +186,24 @@ pub fn PqTree.count(self) -> Int fails TooLarge {
 pub type Shape<T: Owned> = item(T) | any_order(List<Shape<T>>) | reversible(List<Shape<T>>)
 
 // Returns none if there are no items.
-pub fn PqTree.shape(self) -> Shape<T>? { @shape_of(try @root) }
+pub fn PqTree.shape(self) -> Shape<T>? {
+  claim (result is none) == (@item_list().size == 0)
+  claim if result is some(shape) {
+    shape.leaves() == @stored_ordering()
+      and every ordering: List<T> { shape.allows(ordering) == @allows(ordering) }
+  }
+
+  claim terminates
+  claim never panics except ["deep recursion"]
+
+  whole = @shape_of(try @root)
+  proof shape_allows_the_same(self, whole)
+  whole
+}
 
 fn PqTree.shape_of(self, subtree: Node) -> Shape<T> {
   proved require has_items_below(subtree, @items.size)
+  claim depicts(result, subtree, @item_list())
 
   match subtree {
     :item(number) => :item(@items.key_at(number))
@@ -257,6 +271,57 @@ pub spec fn is_contiguous<T: Equal + Exact>(group: [T], ordering: [T]) -> Bool {
         if group.has(ordering[i]) and group.has(ordering[k]) { group.has(ordering[j]) }
       }
     }
+  }
+}
+
+// The shape's items, from left to right.
+pub spec fn Shape.leaves(self) -> [T] {
+  match self {
+    :item(item) => [item]
+    :any_order(children) | :reversible(children) => children.flat_map(child => child.leaves())
+  }
+}
+
+// Whether someone who reads the shape would say that it stands for this ordering.
+pub spec fn Shape.allows<T: Equal + Owned>(self, ordering: [T]) -> Bool {
+  is_permutation(ordering, @leaves()) and obeys(ordering, self)
+}
+
+// The ordering has each node's children one after another, in an order that the node permits.
+spec fn obeys<T: Equal + Owned>(ordering: [T], shape: Shape<T>) -> Bool {
+  match shape {
+    :item(_) => true
+    :any_order(children) =>
+      (every child in children { obeys(ordering, child) }) and are_apart(children, ordering)
+    :reversible(children) => (every child in children { obeys(ordering, child) })
+      and (go_forward(children, ordering) or go_backward(children, ordering))
+  }
+}
+
+spec fn are_apart<T: Equal + Owned>(shapes: [Shape<T>], ordering: [T]) -> Bool {
+  every j in 0..shapes.size {
+    every i in 0..j {
+      is_ahead(shapes[i], shapes[j], ordering) or is_ahead(shapes[j], shapes[i], ordering)
+    }
+  }
+}
+
+spec fn go_forward<T: Equal + Owned>(shapes: [Shape<T>], ordering: [T]) -> Bool {
+  every j in 0..shapes.size {
+    every i in 0..j { is_ahead(shapes[i], shapes[j], ordering) }
+  }
+}
+
+spec fn go_backward<T: Equal + Owned>(shapes: [Shape<T>], ordering: [T]) -> Bool {
+  every j in 0..shapes.size {
+    every i in 0..j { is_ahead(shapes[j], shapes[i], ordering) }
+  }
+}
+
+// All of a's items come before all of b's.
+spec fn is_ahead<T: Equal + Owned>(a: Shape<T>, b: Shape<T>, ordering: [T]) -> Bool {
+  every x in a.leaves() {
+    every y in b.leaves() { (ordering.find(x) else 0) < (ordering.find(y) else 0) }
   }
 }
 

@@ -1,6 +1,6 @@
 // Tries trees that have too many orderings for the model to list.
 
-import pqtree { PqTree }
+import pqtree { PqTree, Shape }
 import random { Rng }
 
 // The groups are all runs of one hidden ordering, so they fit together. The items aren't sorted, so
@@ -63,4 +63,45 @@ test "a larger tree keeps the user's own order if that's allowed" (seed: Int) {
   end = tree.count() catch _ { Int.max_value() }
   own = tree.ordering_at(rng.below(end)) else panic("the index is below the count")
   expect Puzzle { ..puzzle, items: own }.tree().ordering() == own
+}
+
+// Reads a shape as a user would, making each of its choices at random.
+fn draw_from(shape: Shape<Int>, edit rng: Rng) -> List<Int> {
+  row = match shape {
+    :item(item) => return [item]
+    :any_order(children) => shuffled(children, edit rng)
+    :reversible(children) => if rng.chance(0.5) { children.reversed() } else { children }
+  }
+
+  var ordering = List<Int>()
+  for child in row { ordering += draw_from(child, edit rng) }
+  ordering
+}
+
+// Returns none if the count doesn't fit in an Int.
+fn count_from(shape: Shape<Int>) -> Int? {
+  :any_order(children) | :reversible(children) = shape else return 1
+  var product = if shape is :reversible(_) { 2 } else { 1 }
+  for at, child in children {
+    if shape is :any_order(_) { product = try product.checked_mul(at + 1) }
+    product = try product.checked_mul(try count_from(child))
+  }
+
+  product
+}
+
+test "a larger tree's shape gives only good orderings, and as many as the tree has" (seed: Int) {
+  var rng = random.new(seed)
+  puzzle = Puzzle.new(edit rng)
+  tree = puzzle.tree()
+  shape = tree.shape() else panic("a puzzle has items")
+  count: Int? = some(tree.count()) catch _ { none }
+  expect count_from(shape) == count
+
+  ordering = draw_from(shape, edit rng)
+  expect ordering.sorted() == puzzle.items.sorted()
+  for group in puzzle.groups {
+    start = ordering.find_where(item => group.has(item)) else panic("a group has items")
+    expect ordering[start..start + group.size].sorted() == group.sorted()
+  }
 }
