@@ -11,6 +11,8 @@ pub type Kind = any_order | reversible
 
 pub type Branch { pub readonly kind: Kind, pub readonly children: List<Node>, first_item: Size }
   where children.size >= 2
+  // Two children can only be swapped, and there's just one way to write that.
+  claim if @kind is :reversible { @children.size >= 3 }
   claim @first_item == first_in(@children[0])
   claim is_lowest_first(@kind, @children)
 
@@ -20,6 +22,7 @@ pub type Branch { pub readonly kind: Kind, pub readonly children: List<Node>, fi
 // tree reads as close to the user's own order as it can, whichever way the groups arrived.
 pub fn join(kind: Kind, take children: List<Node>) -> Node {
   require children.size > 0
+  proved require if kind is :reversible { children.size != 2 }
   claim is_join(result, kind, old children)
 
   spec given = children

@@ -189,7 +189,8 @@ pub type Shape<T: Owned> = item(T) | any_order(List<Shape<T>>) | reversible(List
 pub fn PqTree.shape(self) -> Shape<T>? {
   claim (result is none) == (@item_list().size == 0)
   claim if result is some(shape) {
-    shape.leaves() == @stored_ordering()
+    shape.has_enough_children()
+      and shape.leaves() == @stored_ordering()
       and every ordering: List<T> { shape.allows(ordering) == @allows(ordering) }
   }
 
@@ -279,6 +280,16 @@ pub spec fn Shape.leaves(self) -> [T] {
   match self {
     :item(item) => [item]
     :any_order(children) | :reversible(children) => children.flat_map(child => child.leaves())
+  }
+}
+
+pub spec fn Shape.has_enough_children(self) -> Bool {
+  match self {
+    :item(_) => true
+    :any_order(children) | :reversible(children) => {
+      children.size >= (if self is :any_order(_) { 2 } else { 3 })
+        and every child in children { child.has_enough_children() }
+    }
   }
 }
 

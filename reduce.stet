@@ -122,6 +122,7 @@ fn gather_reversible(
   proved require describe(covers, children, group)
     and is_touched_span(covers, first, last)
     and first < last
+    and children.size >= 3
   claim gathers(result, :reversible, children, group)
 
   proof tree_needs_no_gap(children, covers, first, last, group)
@@ -142,6 +143,9 @@ fn gather_reversible(
 fn row_of(tree: Node, cover: Cover, group: Group) -> List<Node>? {
   proved require describes(cover, tree, group)
   claim lines_up(result, :any_order, [tree], group)
+  claim if result is some(row) {
+    row.size >= if cover is :mixed(_) { 2 } else { 1 }
+  }
 
   :mixed(covers) = cover else return [tree]
   :branch(branch) = tree else panic("only a branch is mixed")
@@ -152,14 +156,16 @@ fn row_of(tree: Node, cover: Cover, group: Group) -> List<Node>? {
 }
 
 fn row_of_any_order(children: [Node], covers: [Cover], group: Group) -> List<Node>? {
-  proved require describe(covers, children, group)
+  proved require describe(covers, children, group) and is_mixed(items_of(children), group)
   claim lines_up(result, :any_order, children, group)
+  claim if result is some(row) { row.size >= 2 }
 
   proof row_needs_each_child(:any_order, children, group)
   piles = try sort_into_piles(children, covers, group)
   proof row_needs_one_mixed_child(piles, children, group)
   if piles.rows.size > 1 { return none }
 
+  proof unmixed_children_fill_both_piles(piles, children, group)
   spec sorted = piles
   before = bundle(piles.outside)
   middle = piles.rows.first() else []
@@ -175,6 +181,7 @@ fn row_of_reversible(children: [Node], covers: [Cover], group: Group) -> List<No
     and is_mixed(items_of(children), group)
     and children.size >= 2
   claim lines_up(result, :reversible, children, group)
+  claim if result is some(row) { row.size >= 2 }
 
   (first, last) = touched_span(covers)
   proof row_needs_each_child(:reversible, children, group)
@@ -204,7 +211,7 @@ type Piles {
 fn sort_into_piles(children: [Node], covers: [Cover], group: Group) -> Piles? {
   proved require describe(covers, children, group)
   claim match result {
-    some(piles) => piles.hold(children, group)
+    some(piles) => piles.hold(children, group) and every row in piles.rows { row.size >= 2 }
     none => any child in children { has_no_row(:any_order, [child], group) }
   }
 
@@ -228,7 +235,7 @@ fn sort_into_piles(children: [Node], covers: [Cover], group: Group) -> Piles? {
 
 // Makes these nodes one step in a row, inside which they may still go in any order.
 fn bundle(take nodes: List<Node>) -> List<Node> {
-  claim is_bundle(result, old nodes)
+  claim is_bundle(result, old nodes) and result.size == min(old nodes.size, 1)
 
   if nodes.is_empty() { [] } else { [join(:any_order, nodes)] }
 }

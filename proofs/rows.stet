@@ -271,3 +271,11 @@ proof fn lines_up_neither_way(
     }
   }
 }
+
+proof fn unmixed_children_fill_both_piles(piles: Piles, nodes: [Node], group: [Bool]) {
+  require piles.hold(nodes, group), is_mixed(items_of(nodes), group)
+  claim if piles.rows.size == 0 { piles.outside.size > 0 and piles.inside.size > 0 }
+
+  prove any child in nodes { has_member(items_in(child), group) }
+  prove any child in nodes { has_other(items_in(child), group) }
+}

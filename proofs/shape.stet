@@ -95,9 +95,21 @@ proof fn obeying_is_fitting<T: Equal + Owned>(
   }
 }
 
+proof fn children_are_enough<T: Equal + Owned>(shape: Shape<T>, tree: Node, items: [T]) {
+  require depicts(shape, tree, items)
+  claim shape.has_enough_children()
+
+  if tree is :branch(branch) and shape is :any_order(shapes) | :reversible(shapes) {
+    prove every at in 0..shapes.size { shapes[at].has_enough_children() } by {
+      children_are_enough(shapes[at], branch.children[at], items)
+    }
+  }
+}
+
 proof fn shape_allows_the_same<T: Key + Copy + Owned>(tree: PqTree<T>, shape: Shape<T>) {
   require tree.root is some(root) and depicts(shape, root, tree.item_list())
-  claim tree.item_list().size > 0 and shape.leaves() == tree.stored_ordering()
+  claim tree.item_list().size > 0
+  claim shape.has_enough_children() and shape.leaves() == tree.stored_ordering()
   claim every ordering: List<T> { shape.allows(ordering) == tree.allows(ordering) }
 
   if tree.root is some(root) {
@@ -105,6 +117,7 @@ proof fn shape_allows_the_same<T: Key + Copy + Owned>(tree: PqTree<T>, shape: Sh
     meaning.has_an_item(root)
     stored_ordering_is_allowed(tree)
     leaves_are_named(shape, root, items)
+    children_are_enough(shape, root, items)
     prove shape.leaves() == tree.stored_ordering()
     prove every ordering: List<T> { shape.allows(ordering) == tree.allows(ordering) } by {
       obeying_is_fitting(shape, root, items, ordering)
