@@ -59,6 +59,24 @@ pub spec fn Layout.is_no_earlier(self, xs: [Int]) -> Bool {
   }
 }
 
+// The layout has xs in this order, and has room for them.
+pub spec fn Layout.lays_out(self, xs: [Int]) -> Bool {
+  @is_ascending(xs) and every x in xs { 0 <= x < @places.size and 0 <= @place(x) < @places.size }
+}
+
+pub spec fn flipped_place(place: Int, low: Int, high: Int) -> Int {
+  if low <= place <= high { low + high - place } else { place }
+}
+
+// Reverses whatever is from place `low` to place `high`.
+pub spec fn Layout.flipped(self, low: Int, high: Int) -> Layout {
+  opaque
+
+  claim every x in 0..@places.size { result.place(x) == flipped_place(@place(x), low, high) }
+
+  Layout { places: @places.map(place => flipped_place(place, low, high)) }
+}
+
 pub spec fn is_member(item: Int, group: [Bool]) -> Bool { 0 <= item < group.size and group[item] }
 
 pub spec fn has_member(xs: [Int], group: [Bool]) -> Bool {
