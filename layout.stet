@@ -72,6 +72,7 @@ pub spec fn flipped_place(place: Int, low: Int, high: Int) -> Int {
 pub spec fn Layout.flipped(self, low: Int, high: Int) -> Layout {
   opaque
 
+  claim result.places.size == @places.size
   claim every x in 0..@places.size { result.place(x) == flipped_place(@place(x), low, high) }
 
   Layout { places: @places.map(place => flipped_place(place, low, high)) }

@@ -3,7 +3,7 @@
 import ./layout as layouts { Layout, same_items }
 import ./node { Kind, Node }
 
-part proofs/meaning, proofs/dictionary, proofs/flipping
+part proofs/meaning, proofs/dictionary, proofs/flipping, proofs/uniqueness
 
 pub spec fn items_in(tree: Node) -> [Int] {
   match tree {

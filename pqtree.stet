@@ -11,7 +11,7 @@ import ./node { Node, join }
 import ./rank
 import ./reduce { reduce }
 
-part proofs/pqtree, proofs/shape
+part proofs/pqtree, proofs/shape, proofs/sameness
 
 // There's no root if there are no items.
 pub type PqTree<T: Key + Copy + Owned> { items: Set<T>, root: Node? }

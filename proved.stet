@@ -125,3 +125,29 @@ pub proof fn no_solution_is_lost(history: History, items: [Text], ordering: List
 pub proof fn no_ordering_is_listed_twice(tree: PqTree<Text>, a: Int, b: Int) {
   claim if a != b and tree.ordering_at(a) is not none { tree.ordering_at(a) != tree.ordering_at(b) }
 }
+
+spec fn has_same_members(a: Group, b: Group) -> Bool {
+  (every item in a { b.has(item) }) and every item in b { a.has(item) }
+}
+
+spec fn are_among(groups: [Group], others: [Group]) -> Bool {
+  every group in groups {
+    any other in others { has_same_members(group, other) }
+  }
+}
+
+// The list and the shape depend only on the items and on which groups were accepted. It doesn't
+// matter in what order they came, how often, how their members were listed, or what was refused.
+pub proof fn same_groups_give_the_same_list(a: History, b: History, items: [Text], index: Int) {
+  require a.tree.item_list() == items, a.is_exact(items)
+  require b.tree.item_list() == items, b.is_exact(items)
+  require are_among(a.accepted, b.accepted), are_among(b.accepted, a.accepted)
+  claim a.tree.ordering_at(index) == b.tree.ordering_at(index)
+  claim a.tree.shape() == b.tree.shape()
+
+  prove every ordering: List<Text> {
+    is_solution(ordering, items, a.accepted) == is_solution(ordering, items, b.accepted)
+  }
+
+  pqtree.orderings_determine_tree(a.tree, b.tree)
+}

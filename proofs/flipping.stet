@@ -11,7 +11,7 @@ spec fn last_in(tree: Node) -> Int {
 spec fn start_of(tree: Node, base: Layout) -> Int { base.place(first_in(tree)) }
 spec fn end_of(tree: Node, base: Layout) -> Int { base.place(last_in(tree)) }
 
-proof fn ends_bound_items(tree: Node, base: Layout) {
+pub proof fn ends_bound_items(tree: Node, base: Layout) {
   require base.lays_out(items_in(tree))
   claim items_in(tree).has(first_in(tree)) and items_in(tree).has(last_in(tree))
   claim start_of(tree, base) <= end_of(tree, base)

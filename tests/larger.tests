@@ -105,3 +105,29 @@ test "a larger tree's shape gives only good orderings, and as many as the tree h
     expect ordering[start..start + group.size].sorted() == group.sorted()
   }
 }
+
+test "the same items and accepted groups give the same list, however they came" (seed: Int) {
+  var rng = random.new(seed)
+  puzzle = Puzzle.new(edit rng)
+  direct = puzzle.tree()
+
+  var roundabout = PqTree<Int>.new(puzzle.items)
+  for group in shuffled(puzzle.groups + puzzle.groups, edit rng) {
+    roundabout.add_group(shuffled(group + group[..1], edit rng))
+    expect roundabout.add_group(rng.sample(puzzle.items, 2) + [-1]) fails :unknown_item(2)
+
+    // A stray group is offered only if a copy of the tree shows that it conflicts.
+    stray = rng.sample(puzzle.items, 3)
+    var trial = copy roundabout
+    trial.add_group(stray) catch :conflict { expect roundabout.add_group(stray) fails :conflict }
+  }
+
+  expect roundabout.shape() == direct.shape()
+  var ours = roundabout.orderings(), theirs = direct.orderings()
+  for _ in 0..50 { expect ours.next() == theirs.next() }
+
+  end = direct.count() catch _ { Int.max_value() }
+  for index in [rng.below(end), end - 1] {
+    expect roundabout.ordering_at(index) == direct.ordering_at(index)
+  }
+}

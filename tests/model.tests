@@ -105,3 +105,17 @@ test "generated groups of seven items agree with the model" (groups: List<List<I
   for group in groups { pair.add_group(group.map(item => Int(item))) }
   pair.expect_agreement()
 }
+
+test "the whole list is the same if the accepted groups come backward" (groups: List<List<Item>>) {
+  items = List.filled_by(7, item => item)
+  var forward = PqTree<Int>.new(items), accepted = List<List<Int>>()
+  for group in groups {
+    members = group.map(item => Int(item))
+    forward.add_group(members) catch :conflict { continue }
+    accepted.push(members)
+  }
+
+  var backward = PqTree<Int>.new(items)
+  for members in reverse accepted { backward.add_group(members.reversed()) }
+  expect backward.orderings().list() == forward.orderings().list()
+}

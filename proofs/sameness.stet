@@ -1,0 +1,104 @@
+// Why the items and the allowed orderings determine a tree, and so everything that it returns.
+
+part of pqtree
+
+spec fn flipped_ordering<T: Exact>(ordering: [T], low: Int, high: Int) -> [T] {
+  opaque
+
+  require 0 <= low <= high < ordering.size
+  claim is_permutation(result, ordering) and result.size == ordering.size
+  claim every at in 0..ordering.size {
+    identical(result[layouts.flipped_place(at, low, high)], ordering[at])
+  }
+
+  prove identical(ordering, ordering[..low] + ordering[low..high + 1] + ordering[high + 1..])
+
+  ordering[..low] + ordering[low..high + 1].reversed() + ordering[high + 1..]
+}
+
+proof fn flipped_layout<T: Equal + Exact>(ordering: [T], items: [T], low: Int, high: Int) {
+  require items.all_distinct(item => item),
+    is_permutation(ordering, items),
+    0 <= low <= high < ordering.size
+
+  spec flipped = flipped_ordering(ordering, low, high)
+  spec base = layout_of(ordering, items)
+  claim identical(layout_of(flipped, items), base.flipped(low, high))
+
+  layout_finds_items(ordering, items)
+  layout_finds_items(flipped, items)
+  prove flipped.all_distinct(item => item)
+  prove every number in 0..items.size {
+    layout_of(flipped, items).place(number) == base.flipped(low, high).place(number)
+  } by {
+    prove flipped[layouts.flipped_place(base.place(number), low, high)] == items[number]
+  }
+
+  layouts.same_places(layout_of(flipped, items), base.flipped(low, high))
+}
+
+// Two trees of the same list of items that allow the same orderings are the same in every way.
+pub proof fn orderings_determine_tree<T: Key + Copy + Owned>(a: PqTree<T>, b: PqTree<T>) {
+  require a.item_list() == b.item_list()
+  require every ordering: List<T> { a.allows(ordering) == b.allows(ordering) }
+  claim identical(a, b)
+
+  maps_go_by_entries()
+  items = a.item_list()
+  if a.root is some(root) { meaning.has_an_item(root) }
+  if b.root is some(root) { meaning.has_an_item(root) }
+  if a.root is some(ours) and b.root is some(theirs) {
+    stored = a.stored_ordering()
+    base = layout_of(stored, items)
+    stored_orders_agree(a, b)
+    stored_ordering_is_allowed(a)
+    layout_finds_items(stored, items)
+    prove base.lays_out(items_in(ours))
+    prove every high in 0..items.size {
+      every low in 0..high + 1 {
+        fits(ours, base.flipped(low, high)) == fits(theirs, base.flipped(low, high))
+      }
+    } by {
+      flipped = flipped_ordering(stored, low, high)
+      flipped_layout(stored, items, low, high)
+      allow_alike(a, b, flipped)
+    }
+
+    meaning.ends_bound_items(ours, base)
+    meaning.flips_determine_tree(ours, theirs, base)
+  }
+
+  prove identical(a.root, b.root)
+}
+
+proof fn allow_alike<T: Key + Copy + Owned>(a: PqTree<T>, b: PqTree<T>, one: [T]) {
+  require a.item_list() == b.item_list(), is_permutation(one, a.item_list())
+  require every ordering: List<T> { a.allows(ordering) == b.allows(ordering) }
+  claim a.allows(one) == b.allows(one)
+}
+
+proof fn only_one_comes_first<T: Equal + Exact>(a: [T], b: [T], items: [T], end: Int) {
+  require is_no_later(a, b, items), is_no_later(b, a, items), 0 <= end <= a.size
+  decreases end
+  claim a[..end] == b[..end]
+
+  if end > 0 {
+    only_one_comes_first(a, b, items, end - 1)
+    prove a[end - 1] == b[end - 1]
+  }
+}
+
+proof fn stored_orders_agree<T: Key + Copy + Owned>(a: PqTree<T>, b: PqTree<T>) {
+  require a.item_list() == b.item_list()
+  require every ordering: List<T> { a.allows(ordering) == b.allows(ordering) }
+  claim if a.root is some(ours) and b.root is some(theirs) { items_in(ours) == items_in(theirs) }
+
+  stored_ordering_is_allowed(a)
+  stored_ordering_is_allowed(b)
+  allow_alike(a, b, a.stored_ordering())
+  allow_alike(a, b, b.stored_ordering())
+  stored_ordering_is_no_later(a, b.stored_ordering())
+  stored_ordering_is_no_later(b, a.stored_ordering())
+  only_one_comes_first(a.stored_ordering(), b.stored_ordering(), a.item_list(), a.item_list().size)
+  prove a.stored_ordering() == b.stored_ordering()
+}
