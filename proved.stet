@@ -1,7 +1,7 @@
 // Rules about several calls, in a user's terms, which don't depend on how a tree works inside.
 // This file has no "pub module" line, so the package's users can't import it.
 
-import ./pqtree { PqTree, is_contiguous }
+import ./pqtree { PqTree, Shape, is_contiguous }
 
 pub type Group = List<Text>
 
@@ -151,3 +151,34 @@ pub proof fn same_groups_give_the_same_list(a: History, b: History, items: [Text
 
   pqtree.orderings_determine_tree(a.tree, b.tree)
 }
+
+// Generic code is proved only for the types that it's called with, and a user's items may be
+// records. So what follows makes every call that has a claim, for each kind of item that README.md
+// names.
+
+pub data Book { title: Text, volume: Int }
+
+pub data Answers<T: Owned> { ordering: List<T>, listed: List<T>?, count: Int?, shape: Shape<T>? }
+
+fn ask<T: Key + Copy + Owned>(items: [T], group: [T]) -> Answers<T> {
+  claim if succeeds {
+    is_permutation(result.ordering, items)
+      and is_contiguous(group, result.ordering)
+      and result.listed == some(result.ordering)
+      and if result.shape is some(shape) { shape.leaves() == result.ordering }
+  }
+
+  var tree = PqTree<T>.new(items)
+  tree.add_group(group)
+
+  // This step is here only so that the lemma is proved for T.
+  proof pqtree.orderings_determine_tree(tree, tree)
+
+  var orderings = tree.orderings()
+  count: Int? = some(tree.count()) catch _ { none }
+  Answers { ordering: tree.ordering(), listed: orderings.next(), count, shape: tree.shape() }
+}
+
+pub fn ask_of_ints(items: [Int], group: [Int]) -> Answers<Int> { ask(items, group) }
+pub fn ask_of_texts(items: [Text], group: [Text]) -> Answers<Text> { ask(items, group) }
+pub fn ask_of_books(items: [Book], group: [Book]) -> Answers<Book> { ask(items, group) }

@@ -1,0 +1,44 @@
+// Uses records as items, through the package's public calls.
+
+import pqtree { DuplicateItem, PqTree }
+
+data Book { title: Text, volume: Int }
+
+Book is Shown {
+  fn text(self) -> Text { "{@title}{@volume}" }
+}
+
+fn book(title: Str, volume: Int) -> Book { Book { title, volume } }
+
+test "records that differ in any field are different items" {
+  var shelf = PqTree<Book>.new([book("Emma", 2), book("Dune", 2), book("Emma", 1), book("Dune", 1)])
+  shelf.add_group([book("Emma", 1), book("Emma", 2)])
+  shelf.add_group([book("Dune", 1), book("Emma", 1)])
+  expect shelf.add_group([book("Emma", 1), book("Dune", 2)]) fails :conflict
+  expect shelf.add_group([book("Emma", 1), book("Emma", 3)]) fails :unknown_item(1)
+  expect shelf.add_group([book("Ulysses", 1)]) fails :unknown_item(0)
+
+  expect shelf.ordering() == [book("Emma", 2), book("Emma", 1), book("Dune", 1), book("Dune", 2)]
+  expect shelf.count() == 4
+  expect shelf.outline() == "([Emma2 Emma1 Dune1] Dune2)"
+  expect shelf.orderings().map(ordering => "{ordering}").sorted() == [
+    "[Dune1, Emma1, Emma2, Dune2]",
+    "[Dune2, Dune1, Emma1, Emma2]",
+    "[Dune2, Emma2, Emma1, Dune1]",
+    "[Emma2, Emma1, Dune1, Dune2]",
+  ]
+}
+
+test "records whose fields are all equal are the same item" {
+  books = [book("Emma", 1), book("Emma", 2), book("Emma", 1)]
+  expect PqTree<Book>.new(books) fails DuplicateItem { position: 2 }
+}
+
+type Chapter { path: List<Int>, title: Text? }
+
+test "an item needn't be printable, ordered or public" {
+  chapters = List.filled_by(3, number => Chapter { path: [1, number], title: none })
+  var tree = PqTree<Chapter>.new(chapters)
+  tree.add_group([chapters[2], chapters[0]])
+  expect tree.ordering() == [chapters[0], chapters[2], chapters[1]]
+}
