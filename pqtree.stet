@@ -33,6 +33,12 @@ pub fn PqTree.new(items: [T]) -> PqTree<T> fails DuplicateItem {
   claim terminates
   claim never panics
   claim fails == not items.all_distinct(item => item)
+  claim if fails DuplicateItem { position } {
+    position < items.size
+      and items[..position].has(items[position])
+      and items[..position].all_distinct(item => item)
+  }
+
   claim if succeeds {
     result.item_list() == items
       and every ordering: List<T> { result.allows(ordering) == is_permutation(ordering, items) }
@@ -83,6 +89,10 @@ pub fn PqTree.add_group(edit self, group: [T]) fails Refusal {
     every ordering: List<T> {
       not ((old self).allows(ordering) and is_contiguous(group, ordering))
     }
+  }
+
+  claim if fails :unknown_item(position) {
+    group.find_where(item => not @item_list().has(item)) == some(position)
   }
 
   claim if fails { identical(self, old self) }

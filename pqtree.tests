@@ -139,3 +139,8 @@ test "the failures say what went wrong" {
   expect "{Refusal.unknown_item(1)}" == "the group's item at position 1 isn't in the tree"
   expect "{Refusal.conflict}" == "the group can't be kept together along with the earlier groups"
 }
+
+test "the first unknown item is reported, even if the group would conflict too" {
+  var tree = tree_of("abc", "ab bc")
+  expect tree.add_group(['a', 'c', 'c', 'y', 'z']) fails :unknown_item(3)
+}

@@ -103,6 +103,22 @@ pub proof fn groups_that_fit_are_accepted(items: [Text], groups: [Group], orderi
   }
 }
 
+// A group of no items, or of one that may be repeated, is accepted whatever came before it.
+pub fn add_tiny_group(edit tree: PqTree<Text>, group: Group) {
+  proved require is_known(group, tree.item_list()) and every item in group { item == group[0] }
+  claim succeeds
+    and every ordering: List<Text> { tree.allows(ordering) == (old tree).allows(ordering) }
+
+  proof pqtree.allows_an_ordering(tree)
+  prove every ordering: List<Text> {
+    if tree.allows(ordering) { is_contiguous(group, ordering) }
+  } by {
+    prove ordering.all_distinct(item => item)
+  }
+
+  tree.add_group(group)
+}
+
 // No ordering that's handed out splits an accepted group, or loses or repeats an item.
 pub proof fn orderings_are_solutions(history: History, items: [Text], index: Int) {
   require history.is_exact(items)
@@ -120,6 +136,9 @@ pub proof fn no_solution_is_lost(history: History, items: [Text], ordering: List
   claim if history.tree.count() returns count {
     0 <= index < count and history.tree.ordering_at(index) == some(ordering)
   }
+
+  // If there are too many to count, the list is still complete as far as an Int can index it.
+  claim if index <= Int.max_value() { history.tree.ordering_at(index) == some(ordering) }
 }
 
 pub proof fn no_ordering_is_listed_twice(tree: PqTree<Text>, a: Int, b: Int) {
