@@ -75,9 +75,7 @@ pub fn offer_all(items: [Text], groups: [Group]) -> History {
   for at, group in groups {
     invariant history.tree.item_list() == items
     invariant history.is_exact(items)
-    invariant history.is_fair()
     invariant history.accepted == accepted_of(items, groups[..at])
-    invariant history.conflicting == conflicting_of(items, groups[..at])
 
     history.tree.add_group(group) catch refusal {
       if refusal is :conflict { history.conflicting.push(group) }
@@ -85,7 +83,6 @@ pub fn offer_all(items: [Text], groups: [Group]) -> History {
     }
 
     proof pqtree.allows_an_ordering(history.tree)
-    prove can_join(group, items, history.accepted)
     history.accepted.push(group)
   }
 

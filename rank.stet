@@ -58,8 +58,10 @@ pub fn spell(tree: Node, index: Index, edit out: List<Size>) -> Index {
       spec first_rest = rest
       proof children_weigh_less(branch.kind, branch.children, index)
       for at, child in row {
-        // The children so far have used up their digits, and been written as those digits say.
+        // The children so far have used up their digits.
         invariant rest == first_rest / count_of(row[..at])
+
+        // They've been written as those digits say.
         invariant (old out).is_prefix_of(out) and spells_row(out[start..], row[..at], first_rest)
         invariant if index == 0 { rest == 0 and out == old out + items_of(row[..at]) }
 

@@ -32,11 +32,6 @@ proof fn shuffle_step(row: [Node], at: Int, index: Int) {
   two_digits(index, choices, factorial(choices - 1))
 }
 
-proof fn placing_permutes(nodes: [Node], chosen: Int) {
-  require 0 <= chosen < nodes.size
-  claim is_permutation([nodes[chosen]] + unplaced(nodes, chosen), nodes)
-}
-
 proof fn shuffle_permutes(nodes: [Node], index: Int) {
   decreases nodes.size
   claim is_permutation(shuffled(nodes, index), nodes)
@@ -101,7 +96,6 @@ proof fn leftmost_comes_first(nodes: [Node], chosen: Int, layout: Layout) {
       and is_pile(rest, layout)
       and layout.precedes(items_in(nodes[chosen]), items_of(rest), true))
 
-  placing_permutes(nodes, chosen)
   meaning.pile_permuted([nodes[chosen]] + rest, nodes, layout)
   meaning.pile_of_join([nodes[chosen]], rest, layout)
   meaning.precedes_each([nodes[chosen]], rest, layout, true)

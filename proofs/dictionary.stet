@@ -5,19 +5,11 @@ part of meaning
 pub proof fn items_of_split(nodes: [Node], at: Int) {
   require 0 <= at < nodes.size
   claim items_of(nodes) == items_of(nodes[..at]) + items_in(nodes[at]) + items_of(nodes[at + 1..])
-
-  prove nodes == nodes[..at] + [nodes[at]] + nodes[at + 1..]
-
-  items_of_join(nodes[..at], [nodes[at]])
-  items_of_join(nodes[..at] + [nodes[at]], nodes[at + 1..])
 }
 
 proof fn ascending_join(xs: [Int], ys: [Int], layout: Layout) {
   require layout.is_ascending(xs + ys)
   claim layout.is_ascending(xs) and layout.is_ascending(ys) and layout.precedes(xs, ys, true)
-
-  prove every at in 0..xs.size { xs[at] == (xs + ys)[at] }
-  prove every at in 0..ys.size { ys[at] == (xs + ys)[xs.size + at] }
 }
 
 proof fn ascending_children(nodes: [Node], at: Int, layout: Layout) {
@@ -27,8 +19,6 @@ proof fn ascending_children(nodes: [Node], at: Int, layout: Layout) {
     layout.precedes(items_in(nodes[i]), items_in(nodes[at]), true)
   }
 
-  items_of_split(nodes, at)
-  ascending_join(items_of(nodes[..at]) + items_in(nodes[at]), items_of(nodes[at + 1..]), layout)
   ascending_join(items_of(nodes[..at]), items_in(nodes[at]), layout)
 }
 
@@ -59,30 +49,8 @@ proof fn first_is_stored_first(tree: Node) {
   }
 }
 
-proof fn no_earlier_at(xs: [Int], ys: [Int], layout: Layout, at: Int, next: Int) {
-  require layout.is_no_earlier(xs), layout.is_no_earlier(ys), xs.size > 0
-  require can_follow(xs, ys, layout)
-  require 0 <= at < next < xs.size + ys.size
-  require layout.starts_like(xs + ys, at), layout.leads((xs + ys)[next], xs + ys, at)
-  claim (xs + ys)[at] <= (xs + ys)[next]
-
-  prove every i in 0..xs.size { xs[i] == (xs + ys)[i] }
-  prove every i in 0..ys.size { ys[i] == (xs + ys)[xs.size + i] }
-
-  if next < xs.size {
-    prove layout.starts_like(xs, at) and layout.leads(xs[next], xs, at)
-  } else if at >= xs.size {
-    prove layout.starts_like(ys, at - xs.size)
-      and layout.leads(ys[next - xs.size], ys, at - xs.size)
-  } else {
-    prove layout.leads(ys[next - xs.size], ys, 0)
-    prove not layout.is_before(xs[at], ys[next - xs.size], true)
-    prove at == 0
-  }
-}
-
-// Each of ys is after all of xs, or else before the first. If it leads, it's no lower than that
-// one.
+// Each of ys comes after all of xs, or else before xs[0]. One that comes first of all is no lower
+// than xs[0].
 spec fn can_follow(xs: [Int], ys: [Int], layout: Layout) -> Bool {
   xs.size > 0 and every y in ys {
     (every x in xs { layout.is_before(x, y, true) })
@@ -125,10 +93,7 @@ proof fn later_children_follow(nodes: [Node], layout: Layout) {
   } by {
     if nodes[1..].find_where(child => items_in(child).has(y)) is some(at) {
       prove layout.separates(xs, items_in(nodes[at + 1]))
-      if layout.leads(y, ys, 0) {
-        prove every other in ys { layout.place(y) <= layout.place(other) }
-        leader_is_no_lower(nodes[1..][at], y, layout)
-      }
+      if layout.leads(y, ys, 0) { leader_is_no_lower(nodes[1..][at], y, layout) }
     }
   }
 }
@@ -143,23 +108,12 @@ proof fn children_come_first(nodes: [Node], layout: Layout) {
     children_come_first(nodes[1..], layout)
     later_children_follow(nodes, layout)
     no_earlier_join(items_in(nodes[0]), items_of(nodes[1..]), layout)
-    items_of_split(nodes, 0)
-    prove items_of(nodes) == items_in(nodes[0]) + items_of(nodes[1..])
   }
 }
 
 proof fn no_earlier_join(xs: [Int], ys: [Int], layout: Layout) {
   require layout.is_no_earlier(xs), layout.is_no_earlier(ys), can_follow(xs, ys, layout)
   claim layout.is_no_earlier(xs + ys)
-
-  all = xs + ys
-  prove every next in 0..all.size {
-    every at in 0..next {
-      if layout.starts_like(all, at) and layout.leads(all[next], all, at) { all[at] <= all[next] }
-    }
-  } by {
-    no_earlier_at(xs, ys, layout, at, next)
-  }
 }
 
 pub proof fn stored_order_comes_first(tree: Node, layout: Layout) {

@@ -25,7 +25,6 @@ proof fn child_is_laid_out(nodes: [Node], at: Int, base: Layout) {
   claim base.lays_out(items_in(nodes[at]))
   claim 0 <= start_of(nodes[at], base) <= end_of(nodes[at], base) < base.places.size
 
-  ascending_children(nodes, at, base)
   ends_bound_items(nodes[at], base)
 }
 
@@ -39,7 +38,6 @@ proof fn children_are_in_order(nodes: [Node], i: Int, j: Int, base: Layout) {
   child_is_laid_out(nodes, i, base)
   child_is_laid_out(nodes, j, base)
   ends_bound_items(nodes[i], base)
-  ends_bound_items(nodes[j], base)
   ascending_children(nodes, max(i, j), base)
 }
 
@@ -102,8 +100,6 @@ proof fn two_children_flip(nodes: [Node], i: Int, j: Int, base: Layout, low: Int
   claim flipped.precedes(items_in(nodes[i]), items_in(nodes[j]), false)
     == (low <= start_of(nodes[i], base) and end_of(nodes[j], base) <= high)
 
-  child_is_laid_out(nodes, i, base)
-  child_is_laid_out(nodes, j, base)
   ends_bound_items(nodes[i], base)
   ends_bound_items(nodes[j], base)
   children_are_in_order(nodes, i, j, base)
@@ -127,7 +123,6 @@ pub proof fn flip_inside_child(
   prove every i in 0..nodes.size {
     if i != at { fits(nodes[i], flipped) }
   } by {
-    child_is_laid_out(nodes, i, base)
     children_are_in_order(nodes, i, at, base)
     uncut_node_fits(nodes[i], base, low, high)
   }
@@ -155,7 +150,6 @@ pub proof fn flip_run_of_pile(nodes: [Node], first: Int, last: Int, base: Layout
   prove every at in 0..nodes.size {
     is_uncut(nodes[at], base, low, high) and fits(nodes[at], flipped)
   } by {
-    child_is_laid_out(nodes, at, base)
     children_are_in_order(nodes, at, first, base)
     children_are_in_order(nodes, at, last, base)
     uncut_node_fits(nodes[at], base, low, high)

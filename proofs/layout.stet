@@ -30,6 +30,4 @@ pub proof fn together_of_join(layout: Layout, xs: [Int], ys: [Int], group: [Bool
 pub proof fn same_places(a: Layout, b: Layout) {
   require a.places.size == b.places.size, every x in 0..a.places.size { a.place(x) == b.place(x) }
   claim identical(a, b)
-
-  prove every x in 0..a.places.size { a.places[x] == a.place(x) and b.places[x] == b.place(x) }
 }

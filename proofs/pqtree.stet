@@ -171,30 +171,11 @@ proof fn no_later_at<T: Equal + Exact>(
   require layout.is_no_earlier(numbers), 0 <= at < first.size, first[..at] == other[..at]
   claim items.find(first[at]) is some(i) and items.find(other[at]) is some(j) and i <= j
 
-  prove every i in 0..at { layout.place(numbers[i]) == i } by {
-    prove first[..at][i] == other[..at][i]
-    prove any number in 0..items.size { layout.place(number) == i }
-  }
+  prove every i in 0..at { layout.place(numbers[i]) == i }
 
-  prove every j in 0..numbers.size {
-    every i in 0..j { numbers[i] != numbers[j] }
-  }
-
-  prove every j in at..numbers.size { layout.place(numbers[j]) >= at } by {
-    i = layout.place(numbers[j])
-    if i < at { prove items[numbers[i]] == items[numbers[j]] }
-  }
+  prove every j in at..numbers.size { layout.place(numbers[j]) >= at }
 
   prove layout.starts_like(numbers, at)
-  prove any number in 0..items.size { layout.place(number) == at }
-  prove items.find(first[at]) == some(numbers[at])
-
-  if items.find(other[at]) is some(number) {
-    prove layout.place(number) == at
-    prove range_list(0, items.size)[number] == number
-    prove numbers.has(number)
-    prove layout.leads(number, numbers, at)
-  }
 }
 
 proof fn own_order_comes_first<T: Equal + Exact>(first: [T], items: [T], end: Int) {
@@ -206,9 +187,6 @@ proof fn own_order_comes_first<T: Equal + Exact>(first: [T], items: [T], end: In
   if end > 0 {
     at = end - 1
     own_order_comes_first(first, items, at)
-    prove first.all_distinct(item => item)
-    if items.find(first[at]) is some(i) and i < at { prove first[..at][i] == items[..at][i] }
-    prove first[at] == items[at]
   }
 }
 
@@ -216,7 +194,6 @@ proof fn stored_ordering_is_no_later<T: Key + Copy + Owned>(tree: PqTree<T>, oth
   require tree.allows(other)
   claim is_no_later(tree.stored_ordering(), other, tree.item_list())
 
-  stored_ordering_is_allowed(tree)
   if tree.root is some(root) {
     items = tree.item_list()
     first = tree.stored_ordering()
@@ -245,7 +222,6 @@ proof fn stored_ordering_comes_first<T: Key + Copy + Owned>(tree: PqTree<T>, fir
 
   claim if tree.allows(items) { first == items } by {
     stored_ordering_is_allowed(tree)
-    stored_ordering_is_no_later(tree, items)
     own_order_comes_first(first, items, items.size)
   }
 }

@@ -213,7 +213,6 @@ proof fn lines_up_forward(nodes: [Node], covers: [Cover], at: Int, row: [Node], 
   claim is_row_for(nodes[..at] + row + nodes[at + 1..], :reversible, nodes, group)
 
   cover_of_nodes(nodes[..at], group)
-  cover_of_nodes(nodes[at + 1..], group)
   faces_one_way(nodes[..at], nodes[at], nodes[at + 1..], row, group)
 }
 

@@ -25,14 +25,7 @@ proof fn flipped_layout<T: Equal + Exact>(ordering: [T], items: [T], low: Int, h
   spec base = layout_of(ordering, items)
   claim identical(layout_of(flipped, items), base.flipped(low, high))
 
-  layout_finds_items(ordering, items)
   layout_finds_items(flipped, items)
-  prove flipped.all_distinct(item => item)
-  prove every number in 0..items.size {
-    layout_of(flipped, items).place(number) == base.flipped(low, high).place(number)
-  } by {
-    prove flipped[layouts.flipped_place(base.place(number), low, high)] == items[number]
-  }
 
   layouts.same_places(layout_of(flipped, items), base.flipped(low, high))
 }
@@ -82,10 +75,7 @@ proof fn only_one_comes_first<T: Equal + Exact>(a: [T], b: [T], items: [T], end:
   decreases end
   claim a[..end] == b[..end]
 
-  if end > 0 {
-    only_one_comes_first(a, b, items, end - 1)
-    prove a[end - 1] == b[end - 1]
-  }
+  if end > 0 { only_one_comes_first(a, b, items, end - 1) }
 }
 
 proof fn stored_orders_agree<T: Key + Copy + Owned>(a: PqTree<T>, b: PqTree<T>) {

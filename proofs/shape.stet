@@ -39,27 +39,6 @@ proof fn leaves_are_named<T: Equal + Owned>(shape: Shape<T>, tree: Node, items: 
   }
 }
 
-proof fn ahead_by_number<T: Equal + Owned>(
-  a: Shape<T>,
-  b: Shape<T>,
-  xs: [Int],
-  ys: [Int],
-  items: [T],
-  ordering: [T],
-) {
-  require names(a.leaves(), xs, items), names(b.leaves(), ys, items)
-  claim is_ahead(a, b, ordering) == layout_of(ordering, items).precedes(xs, ys, true)
-
-  layout = layout_of(ordering, items)
-  prove every at in 0..xs.size {
-    layout.place(xs[at]) == (ordering.find(a.leaves()[at]) else 0)
-  }
-
-  prove every at in 0..ys.size {
-    layout.place(ys[at]) == (ordering.find(b.leaves()[at]) else 0)
-  }
-}
-
 proof fn obeying_is_fitting<T: Equal + Owned>(
   shape: Shape<T>,
   tree: Node,
@@ -83,8 +62,6 @@ proof fn obeying_is_fitting<T: Equal + Owned>(
       }
     } by {
       leaves_are_named(shapes[i], nodes[i], items)
-      leaves_are_named(shapes[j], nodes[j], items)
-      ahead_by_number(shapes[i], shapes[j], items_in(nodes[i]), items_in(nodes[j]), items, ordering)
     }
 
     all_obey = every child in shapes { obeys(ordering, child) }
@@ -118,7 +95,6 @@ proof fn shape_allows_the_same<T: Key + Copy + Owned>(tree: PqTree<T>, shape: Sh
     stored_ordering_is_allowed(tree)
     leaves_are_named(shape, root, items)
     children_are_enough(shape, root, items)
-    prove shape.leaves() == tree.stored_ordering()
     prove every ordering: List<T> { shape.allows(ordering) == tree.allows(ordering) } by {
       obeying_is_fitting(shape, root, items, ordering)
     }

@@ -75,8 +75,6 @@ proof fn ends_of_branch(tree: Node) {
   claim items_in(tree).last() == some(last_in(nodes[nodes.size - 1]))
 
   first_is_stored_first(tree)
-  has_an_item(nodes[nodes.size - 1])
-  items_of_split(nodes, nodes.size - 1)
 }
 
 proof fn child_can_flip(tree: Node, at: Int, base: Layout) {
@@ -88,7 +86,6 @@ proof fn child_can_flip(tree: Node, at: Int, base: Layout) {
   spec end = end_of(nodes[at], base)
   claim fits(tree, base.flipped(start, end))
 
-  child_is_laid_out(nodes, at, base)
   uncut_node_fits(nodes[at], base, start, end)
   if tree is :branch(branch) { flip_inside_child(branch.kind, nodes, at, base, start, end) }
 }
@@ -98,9 +95,6 @@ proof fn items_from(nodes: [Node], at: Int) {
   claim items_of(nodes[at..]) == items_in(nodes[at]) + items_of(nodes[at + 1..])
   claim items_of(nodes[at..]).first() == some(first_in(nodes[at]))
 
-  prove nodes[at..] == [nodes[at]] + nodes[at + 1..]
-
-  items_of_join([nodes[at]], nodes[at + 1..])
   first_is_stored_first(nodes[at])
 }
 
@@ -113,14 +107,10 @@ proof fn child_is_no_longer(a: Node, b: Node, at: Int, base: Layout) {
 
   claim items_in(ours[at]).size <= items_in(theirs[at]).size
 
-  items_from(ours, at)
   items_from(theirs, at)
   size = items_in(theirs[at]).size
   if items_in(ours[at]).size > size {
     items_from(theirs, at + 1)
-    prove items_in(ours[at])[size] == items_of(ours[at..])[size]
-    prove items_in(ours[at])[size] == first_in(theirs[at + 1])
-    child_is_laid_out(ours, at, base)
     ends_bound_items(ours[at], base)
     child_stops_in_time(a, b, at, base)
   }
@@ -137,11 +127,11 @@ proof fn children_have_the_same_items(a: Node, b: Node, from: Int, base: Layout)
   claim ours.size == theirs.size
     and every at in from..ours.size { items_in(ours[at]) == items_in(theirs[at]) }
 
-  if from < ours.size { items_from(ours, from) }
-  if from < theirs.size { items_from(theirs, from) }
   if from < ours.size and from < theirs.size {
-    child_is_no_longer(a, b, from, base)
     flip_alike_both_ways(a, b, base)
+    child_is_no_longer(a, b, from, base)
+
+    // Nor is theirs longer than ours, so the next two start at the same item.
     child_is_no_longer(b, a, from, base)
     children_have_the_same_items(a, b, from + 1, base)
   }
@@ -156,11 +146,8 @@ proof fn children_flip_alike(a: Node, b: Node, at: Int, base: Layout) {
 
   claim flip_alike(ours[at], theirs[at], base)
 
-  child_is_laid_out(ours, at, base)
   ends_bound_items(a, base)
-  ends_bound_items(ours[at], base)
   first_is_stored_first(ours[at])
-  first_is_stored_first(theirs[at])
   start = start_of(ours[at], base)
   if a is :branch(our) and b is :branch(their) {
     prove every high in start..end_of(ours[at], base) + 1 {
@@ -168,7 +155,6 @@ proof fn children_flip_alike(a: Node, b: Node, at: Int, base: Layout) {
         fits(ours[at], base.flipped(low, high)) == fits(theirs[at], base.flipped(low, high))
       }
     } by {
-      both_flip(a, b, base, low, high)
       flip_inside_child(our.kind, ours, at, base, low, high)
       flip_inside_child(their.kind, theirs, at, base, low, high)
     }
@@ -202,19 +188,16 @@ pub proof fn flips_determine_tree(a: Node, b: Node, base: Layout) {
   require flip_alike(a, b, base)
   claim identical(a, b)
 
-  only_a_leaf_has_one_item(a)
-  only_a_leaf_has_one_item(b)
   if a is :branch(our) and b is :branch(their) {
-    flip_alike_both_ways(a, b, base)
     children_have_the_same_items(a, b, 0, base)
+
+    // The lemma goes one way, so it's used for each tree.
     kinds_agree(a, b, base)
     kinds_agree(b, a, base)
     prove every at in 0..our.children.size { identical(our.children[at], their.children[at]) } by {
       children_flip_alike(a, b, at, base)
       flips_determine_tree(our.children[at], their.children[at], base)
     }
-
-    prove identical(our.children, their.children)
   }
 }
 
@@ -223,15 +206,4 @@ proof fn flip_alike_both_ways(a: Node, b: Node, base: Layout) {
   claim flip_alike(b, a, base)
 
   first_is_stored_first(a)
-  first_is_stored_first(b)
-}
-
-proof fn only_a_leaf_has_one_item(tree: Node) {
-  claim (tree is :item(_)) == (items_in(tree).size == 1)
-
-  if tree is :branch(branch) {
-    items_from(branch.children, 0)
-    items_from(branch.children, 1)
-    has_an_item(branch.children[0])
-  }
 }
