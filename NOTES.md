@@ -18,4 +18,4 @@
 - An unknown item is reported before any conflict. The position is that of the first unknown item in the group, or for `DuplicateItem` of the first repeat, counting from 0.
 - An ordering and its reverse are two orderings.
 - A tree of no items allows one ordering, which is empty.
-- The list starts with `ordering()`. The rest are in no promised order, but it's the same for the same items and accepted groups.
+- The list starts with `ordering()`. The rest are in no promised order, but it's the same for the same list of items and the same accepted groups, whichever way the groups came.

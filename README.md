@@ -37,24 +37,37 @@ A group can't be removed. To try one out or to undo it, keep a `copy` of the tre
 ## Speed
 Adding a group, or making an ordering, takes time roughly in proportion to the number of items in the tree, however small the group is. bench/main.stet adds about as many groups as there are items. That takes 20 to 60 ms in all for 1,000 items, and 2 to 8 s for 10,000.
 
+A group that cuts across many nested ones is the exception, and can take time in proportion to the items times the levels. One that cuts across 10,000 levels takes about 0.1 s.
+
 The calls recurse as deep as the groups are nested. A native program's stack holds 100,000 levels, which it takes billions of group members to build. A browser's holds far fewer.
 
 ## What's proved
 - The tree allows exactly the orderings of your items in which every accepted group is contiguous.
-- A group of known items is refused only if no such ordering keeps it together too, and a refusal leaves the tree unchanged.
-- `ordering` returns an allowed ordering. `ordering_at` gives each allowed ordering at just one index, with no gaps, and gives nothing else. `orderings` steps through those indexes from 0.
+- In any series of groups, one of known items is accepted if some such ordering keeps it together too, and is refused if none does. A refusal leaves the tree unchanged.
+- `ordering` returns the allowed ordering that's first in dictionary order, going by your list. That's your own order whenever it's allowed.
+- `ordering_at` gives each allowed ordering at just one index, with no gaps, and gives nothing else. `orderings` steps through those indexes from 0, so it starts with `ordering()`.
 - `count` is exactly the number of allowed orderings, and fails only if that doesn't fit in an Int.
-- `new` fails only for a repeated item.
-- `new`, `add_group`, `ordering`, `ordering_at` and `count` always end, and don't panic unless the stack or the memory runs out.
+- `shape` stands for exactly the allowed orderings, and its items read from left to right as `ordering()`. An `:any_order` node has at least two children, and a `:reversible` one at least three.
+- The same list of items and the same accepted groups give the same shape, and the same ordering at each index. It doesn't matter in what order the groups came, how often, how their members were listed, or what was refused along the way.
+- `new` fails only for a repeated item. The position in a failure is that of the first repeat, or of the group's first unknown item.
+- `new`, `add_group`, `ordering`, `ordering_at`, `count` and `shape` always end, and don't panic unless the stack or the memory runs out.
 
-The claims are in pqtree.stet, and proved.stet joins them up over any series of groups. They're checked for items that are Ints or Texts.
+The claims about one call are in pqtree.stet, and proved.stet joins them up over any series of groups.
+
+### Where the proofs stop
+- Stet proves generic code one type at a time. The claims about one call are proved for Int, Text and a record of a Text and an Int, and so is the rule that the items and the allowed orderings determine the tree. Those about a series of groups are proved for Text. Other types run the same code, with no proof of their own.
+- An index is an Int, so `ordering_at` and `orderings` can't get past the first 2^63 orderings.
+- The proof that two lists are the same uses Stet's model of a Set, which leaves out the hash table that no code can see.
+- Nothing is proved about time, memory or the depth of the stack.
+
+## What's checked at run time
+A call panics if it recurses too deep for the stack, and `orderings` would if its index ever overflowed. The package doesn't check its own answers as it runs.
 
 ## What's only tested
-- That `ordering` is the first in dictionary order.
-- What `shape` and `outline` return, and that the shape doesn't depend on the order in which the groups were added.
-- The positions and the messages in failures.
+- The text that `outline` makes from the shape.
+- The messages of failures.
 
-tests/model.tests tries every group on every tree of up to six items, against a plain list of all the orderings. test/large.sh runs 10,000 items.
+Tests also try the proved rules, in case a claim is worded wrongly. tests/model.tests tries every group on every tree of up to six items, against a plain list of all the orderings. tests/larger.tests tries the first ordering, the shape and the order of the list on random trees of up to 40 items. tests/records.tests has records as items, and test/large.sh runs 10,000 items.
 
 ## The code
 node.stet is the tree, reduce.stet rewrites it for a group, and rank.stet counts and numbers its orderings. layout.stet and meaning.stet define words for the claims, and proofs/ has the lemmas.
