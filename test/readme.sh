@@ -1,0 +1,22 @@
+#!/bin/sh
+# Follows README.md as a new user would: adds the package to a new project, and releases the example.
+set -e
+package=$PWD
+project=$(mktemp -d)
+trap 'rm -rf "$project"' EXIT
+cd "$project"
+stet new . tool empty
+stet add "$package" local/pqtree
+sed -n '/^```stet$/,/^```$/p' "$package/README.md" | grep -v '^```' > src/main.stet
+stet release
+
+out/main > printed
+diff - printed <<END
+name, price, tax, weight
+4 orderings of ([name price tax] weight)
+the group can't be kept together along with the earlier groups
+name, price, tax, weight
+weight, name, price, tax
+tax, price, name, weight
+weight, tax, price, name
+END
