@@ -147,9 +147,16 @@ pub fn PqTree.ordering_at(self, index: Int) -> List<T>? {
   var numbers = List<Size>()
   rest = if @root is some(root) { rank.spell(root, index, edit numbers) } else { index }
   if rest > 0 { return none }
-  ordering: List<T> = numbers.map(number => @items.key_at(number))
+  ordering: List<T> = numbers.map(number => @item_at(number))
   proof spelled_ordering(self, numbers, ordering, index)
   ordering
+}
+
+// The claims rule out this panic. It's written out because an importer's release has to prove each
+// guard in generic code again, and refuses the whole program if it can't.
+fn PqTree.item_at(self, number: Size) -> read T {
+  if number >= @items.size { panic("a leaf has an item's number") }
+  @items.key_at(number)
 }
 
 // Lists each ordering that the tree allows once, starting with `ordering()`. They're made one at a
@@ -217,9 +224,17 @@ fn PqTree.shape_of(self, subtree: Node) -> Shape<T> {
   claim depicts(result, subtree, @item_list())
 
   match subtree {
-    :item(number) => :item(@items.key_at(number))
+    :item(number) => :item(@item_at(number))
     :branch(branch) => {
-      children = branch.children.map(child => @shape_of(child))
+      var children = List<Shape<T>>()
+      children.reserve(branch.children.size)
+      for at, child in branch.children {
+        invariant children.size == at
+          and every done in 0..at { depicts(children[done], branch.children[done], @item_list()) }
+
+        children.push(@shape_of(child))
+      }
+
       match branch.kind {
         :any_order => :any_order(children)
         :reversible => :reversible(children)

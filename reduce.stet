@@ -39,7 +39,17 @@ fn survey(tree: Node, group: [Bool]) -> Cover {
   match tree {
     :item(number) => if group[number] { :inside } else { :outside }
     :branch(branch) => {
-      covers = branch.children.map(child => survey(child, group))
+      // With `map`, this proof only just passes here, and fails when an importer repeats it.
+      var covers = List<Cover>()
+      covers.reserve(branch.children.size)
+      for at, child in branch.children {
+        invariant describe(covers, branch.children[..at], group)
+
+        covers.push(survey(child, group))
+      }
+
+      // Without this step, the proof takes a long search.
+      proof covers_add_up(branch.children, covers, group)
       if are_outside(covers) {
         :outside
       } else if are_inside(covers) {
