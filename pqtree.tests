@@ -13,6 +13,15 @@ test "a tree may have one item, or none" {
   expect PqTree<Int>.new([]).outline() == ""
 }
 
+test "an outline doesn't pass off part of an item's name as a group" {
+  columns = PqTree<Text>.new(["name", "price (net of tax)", "weight"])
+  expect columns.outline() == `(name "price (net of tax)" weight)`
+
+  var words = PqTree<Text>.new(["name", "price", "net", "of", "tax", "weight"])
+  words.add_group(["net", "of", "tax"])
+  expect words.outline() == "(name price (net of tax) weight)"
+}
+
 test "an item can't be given twice" {
   expect PqTree<Text>.new(["a", "b", "a", "b"]) fails DuplicateItem { position: 2 }
 }
