@@ -19,3 +19,4 @@
 - An ordering and its reverse are two orderings.
 - A tree of no items allows one ordering, which is empty.
 - The list starts with `ordering()`. The rest are in no promised order, but it's the same for the same list of items and the same accepted groups, whichever way the groups came.
+- An outline quotes an item whose text is empty, or has white space, a bracket, a parenthesis, a double quote or a character that's unsafe to print. Inside the quotes, `"` and `\` get a backslash, and an unsafe character is written by its number, so a line break is `\u{a}`.

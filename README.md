@@ -30,7 +30,7 @@ demo/main.stet is a longer example. An item can be any value that owns its data 
 | `orderings()` | Iterates over them all, one at a time, even if there are too many to count. |
 | `ordering_at(index)` | Jumps to one of those, or returns none if the index is out of range. |
 | `shape()` | Returns the tree as `:item`, `:any_order` and `:reversible` nodes, or none if there are no items. |
-| `outline()` | Writes the tree for a person to read. What's in `( )` may go in any order, and what's in `[ ]` may only be reversed. |
+| `outline()` | Writes the tree for a person to read. What's in `( )` may go in any order, and what's in `[ ]` may only be reversed. An item that isn't one plain word is quoted, as in `(name "unit price")`. |
 
 A group can't be removed. To try one out or to undo it, keep a `copy` of the tree.
 
@@ -64,8 +64,9 @@ The claims about one call are in pqtree.stet, and proved.stet joins them up over
 A call panics if it recurses too deep for the stack, and `orderings` would if its index ever overflowed. The package doesn't check its own answers as it runs.
 
 ## What's only tested
-- The text that `outline` makes from the shape.
+- The text that `outline` makes from the shape. tests/outline.tests reads it back.
 - The messages of failures.
+- That a program which imports the package can be released. test/readme.sh and test/importers.sh try that from a new project.
 
 Tests also try the proved rules, in case a claim is worded wrongly. tests/model.tests tries every group on every tree of up to six items, against a plain list of all the orderings. tests/larger.tests tries the first ordering, the shape and the order of the list on random trees of up to 40 items. tests/records.tests has records as items, and test/large.sh runs 10,000 items.
 

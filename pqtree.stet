@@ -244,7 +244,7 @@ fn PqTree.shape_of(self, subtree: Node) -> Shape<T> {
 }
 
 // Writes the tree on one line, as in "(a [b c d])". What's in parentheses may go in any order, and
-// what's in brackets may only be reversed.
+// what's in brackets may only be reversed. An item that isn't one plain word is in double quotes.
 pub fn PqTree.outline<T: Key + Copy + Owned + Shown>(self) -> Text {
   var out = ""
   if @shape() is some(shape) { add_outline(shape, edit out) }
@@ -253,7 +253,7 @@ pub fn PqTree.outline<T: Key + Copy + Owned + Shown>(self) -> Text {
 
 fn add_outline<T: Owned + Shown>(shape: Shape<T>, edit out: Text) {
   match shape {
-    :item(item) => out.add("{item}")
+    :item(item) => add_name("{item}", edit out)
     :any_order(children) | :reversible(children) => {
       out.add(if shape is :any_order(_) { "(" } else { "[" })
       for at, child in children {
@@ -264,6 +264,27 @@ fn add_outline<T: Owned + Shown>(shape: Shape<T>, edit out: Text) {
       out.add(if shape is :any_order(_) { ")" } else { "]" })
     }
   }
+}
+
+// Quotes a name that could otherwise be missed, or taken for several items or for a group.
+fn add_name(name: Str, edit out: Text) {
+  if not name.is_empty() and name.chars.all(c => is_plain(c)) { return out.add(name) }
+
+  out.push('"')
+  for c in name.chars {
+    if c.is_unsafe_to_print() {
+      out.add("\\u\{{Int(c).hex(1)}}")
+    } else {
+      if c is '"' | '\\' { out.push('\\') }
+      out.push_char(c)
+    }
+  }
+
+  out.push('"')
+}
+
+fn is_plain(c: Char) -> Bool {
+  not (c.is_space() or c.is_unsafe_to_print() or c is '(' | ')' | '[' | ']' | '"')
 }
 
 // The claims above are written in terms of these definitions, which are never compiled.

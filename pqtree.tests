@@ -22,6 +22,11 @@ test "an outline doesn't pass off part of an item's name as a group" {
   expect words.outline() == "(name price (net of tax) weight)"
 }
 
+test "an outline quotes just the names that need it" {
+  tree = PqTree<Text>.new(["größe", `a\b`, "", `5" nail`, "two\nlines"])
+  expect tree.outline() == `(größe a\b "" "5\" nail" "two\u{a}lines")`
+}
+
 test "an item can't be given twice" {
   expect PqTree<Text>.new(["a", "b", "a", "b"]) fails DuplicateItem { position: 2 }
 }
