@@ -158,3 +158,25 @@ test "the first unknown item is reported, even if the group would conflict too" 
   var tree = tree_of("abc", "ab bc")
   expect tree.add_group(['a', 'c', 'c', 'y', 'z']) fails :unknown_item(3)
 }
+
+// Building this many levels through `add_group` would take a minute, so they're joined by hand.
+const level_count = 50_000
+
+// Item 0 is at the bottom. Four items that are in no group come last.
+fn deep_tree() -> PqTree<Int> {
+  var deep = Node.item(0)
+  for number in 1..=level_count { deep = join(:any_order, [deep, :item(number)]) }
+
+  items = numbers_below(level_count + 5)
+  free = items[level_count + 1..].map(number => Node.item(number))
+  PqTree { items: Set.of(items), root: join(:any_order, [deep] + free) }
+}
+
+// Work that's quadratic in the levels runs far past the test's time limit, so don't raise that.
+test "groups that cut across many levels are refused quickly" {
+  var tree = deep_tree()
+  free = level_count + 1
+  tree.add_group([free, free + 1])
+  tree.add_group([free + 2, free + 3])
+  for _ in 0..100 { expect tree.add_group([0, free, free + 2]) fails :conflict }
+}
