@@ -1,3 +1,5 @@
+import ./node { Kind }
+
 test "a new tree has the items in the order that they were given" {
   tree = PqTree<Text>.new(["name", "city", "age"])
   expect tree.ordering() == ["name", "city", "age"]
@@ -162,21 +164,55 @@ test "the first unknown item is reported, even if the group would conflict too" 
 // Building this many levels through `add_group` would take a minute, so they're joined by hand.
 const level_count = 50_000
 
-// Item 0 is at the bottom. Four items that are in no group come last.
-fn deep_tree() -> PqTree<Int> {
-  var deep = Node.item(0)
-  for number in 1..=level_count { deep = join(:any_order, [deep, :item(number)]) }
+// Each level has the one below it, and one more item, or two if it's reversible. `nested` lists the
+// items from the bottom up. Four items that are in no group come after those.
+fn deep_tree(kind: Kind, nested: [Int]) -> PqTree<Int> {
+  var deep = Node.item(nested[0])
+  for added in nested[1..].chunks(if kind is :reversible { 2 } else { 1 }) {
+    deep = join(kind, [deep] + added.map(number => Node.item(number)))
+  }
 
-  items = numbers_below(level_count + 5)
-  free = items[level_count + 1..].map(number => Node.item(number))
+  items = numbers_below(nested.size + 4)
+  free = items[nested.size..].map(number => Node.item(number))
   PqTree { items: Set.of(items), root: join(:any_order, [deep] + free) }
 }
 
-// Work that's quadratic in the levels runs far past the test's time limit, so don't raise that.
+// Work that's quadratic in the levels runs far past these tests' time limit, so don't raise that.
 test "groups that cut across many levels are refused quickly" {
-  var tree = deep_tree()
+  var tree = deep_tree(:any_order, numbers_below(level_count + 1))
   free = level_count + 1
   tree.add_group([free, free + 1])
   tree.add_group([free + 2, free + 3])
   for _ in 0..100 { expect tree.add_group([0, free, free + 2]) fails :conflict }
+}
+
+test "a group takes time in proportion to the items, however they're nested" {
+  kind = each(Kind.all)
+  numbers = numbers_below(if kind is :reversible { 2 * level_count + 1 } else { level_count + 1 })
+
+  // The order of the numbers decides at which end of each level the next one is stored.
+  nested = if each(true, false) { numbers } else { numbers.reversed() }
+  tree = deep_tree(kind, nested)
+
+  // The group takes the bottom item out past every level, or leaves only that one behind.
+  group = (if each(true, false) { nested[..1] } else { nested[1..] }) + [nested.size]
+  var trial = copy tree
+  for _ in 0..40 {
+    trial = copy tree
+    trial.add_group(group)
+  }
+
+  ordering = trial.ordering()
+  members = Set.of(group)
+  start = ordering.find_where(item => members.has(item)) else panic("the group has items")
+  expect ordering[start..start + group.size].sorted() == group.sorted()
+}
+
+test "reading a deep tree takes time in proportion to the items" {
+  tree = deep_tree(each(Kind.all), numbers_below(level_count + 1))
+  for index in 0..20 {
+    expect tree.ordering_at(index) is not none
+    expect tree.count() fails TooLarge {}
+    expect tree.outline().size > level_count
+  }
 }
