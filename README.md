@@ -37,8 +37,6 @@ A group can't be removed. To try one out or to undo it, keep a `copy` of the tre
 ## Speed
 Adding a group, or making an ordering, takes time roughly in proportion to the number of items in the tree, however small the group is. bench/main.stet adds about as many groups as there are items. That takes 20 to 60 ms in all for 1,000 items, and 2 to 8 s for 10,000.
 
-A group that cuts across many nested ones is the exception, and can take time in proportion to the items times the levels. One that cuts across 10,000 levels takes about 0.1 s.
-
 The calls recurse as deep as the groups are nested. A native program's stack holds 100,000 levels, which it takes billions of group members to build. A browser's holds far fewer.
 
 ## What's proved
@@ -66,6 +64,7 @@ A call panics if it recurses too deep for the stack, and `orderings` would if it
 ## What's only tested
 - The text that `outline` makes from the shape. tests/outline.tests reads it back.
 - The messages of failures.
+- That the time for a call grows in proportion to the items, even if groups are nested 50,000 deep.
 - That a program which imports the package can be released. test/readme.sh and test/importers.sh try that from a new project.
 
 Tests also try the proved rules, in case a claim is worded wrongly. tests/model.tests tries every group on every tree of up to six items, against a plain list of all the orderings. tests/larger.tests tries the first ordering, the shape and the order of the list on random trees of up to 40 items. tests/records.tests has records as items, and test/large.sh runs 10,000 items.

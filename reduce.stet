@@ -102,20 +102,27 @@ fn gather_any_order(children: [Node], covers: [Cover], group: Group) -> Node? {
   claim gathers(result, :any_order, children, group)
 
   proof tree_needs_each_row(:any_order, children, covers, group)
-  piles = try sort_into_piles(children, covers, group)
+  piles = sort_into_piles(children, covers, group)
   spec sorted = piles
   proof tree_needs_two_mixed_children(sorted, children, group)
 
+  var rows = List<List<Node>>()
+  for done, at in piles.mixed_at {
+    invariant are_rows_for(rows, sorted.mixed[..done], group)
+
+    rows.push(try row_of(children[at], covers[at], group))
+  }
+
   middle = bundle(piles.inside)
   spec bundled = middle
-  run = match piles.rows {
+  run = match rows {
     [] => middle
     [right] => middle + right.reversed()
     [left, right] => left + middle + right.reversed()
     else => return none
   }
 
-  proof piles_make_a_run(sorted, children, covers, bundled, run, group)
+  proof piles_make_a_run(sorted, children, covers, rows, bundled, run, group)
   gathered = join(:reversible, run)
   proof run_joins_the_rest(sorted, children, gathered, group)
   join(:any_order, piles.outside + [gathered])
@@ -157,84 +164,134 @@ fn row_of(tree: Node, cover: Cover, group: Group) -> List<Node>? {
     row.size >= if cover is :mixed(_) { 2 } else { 1 }
   }
 
-  :mixed(covers) = cover else return [tree]
+  var row = List<Node>()
+  if line_up(tree, cover, group, edit row) { row } else { none }
+}
+
+// Appends the node's row to `out`, or returns false if it has none. All the levels write to the one
+// list, since copying a row at each level would take quadratic time.
+fn line_up(tree: Node, cover: Cover, group: Group, edit out: List<Node>) -> Bool {
+  proved require describes(cover, tree, group)
+  claim if result {
+    appends_row(old out, out, :any_order, [tree], group)
+      and out.size >= old out.size + if cover is :mixed(_) { 2 } else { 1 }
+  } else {
+    has_no_row(:any_order, [tree], group)
+  }
+
+  :mixed(covers) = cover else {
+    out.push(tree)
+    return true
+  }
+
   :branch(branch) = tree else panic("only a branch is mixed")
   match branch.kind {
-    :any_order => row_of_any_order(branch.children, covers, group)
-    :reversible => row_of_reversible(branch.children, covers, group)
+    :any_order => line_up_any_order(branch.children, covers, group, edit out)
+    :reversible => line_up_reversible(branch.children, covers, group, edit out)
   }
 }
 
-fn row_of_any_order(children: [Node], covers: [Cover], group: Group) -> List<Node>? {
+fn line_up_any_order(
+  children: [Node],
+  covers: [Cover],
+  group: Group,
+  edit out: List<Node>,
+) -> Bool {
   proved require describe(covers, children, group) and is_mixed(items_of(children), group)
-  claim lines_up(result, :any_order, children, group)
-  claim if result is some(row) { row.size >= 2 }
+  claim if result {
+    appends_row(old out, out, :any_order, children, group) and out.size >= old out.size + 2
+  } else {
+    has_no_row(:any_order, children, group)
+  }
 
   proof row_needs_each_child(:any_order, children, group)
-  piles = try sort_into_piles(children, covers, group)
+  piles = sort_into_piles(children, covers, group)
   proof row_needs_one_mixed_child(piles, children, group)
-  if piles.rows.size > 1 { return none }
+  if piles.mixed_at.size > 1 { return false }
 
   proof unmixed_children_fill_both_piles(piles, children, group)
   spec sorted = piles
   before = bundle(piles.outside)
-  middle = piles.rows.first() else []
   after = bundle(piles.inside)
+  out.extend(before)
+  spec start = out.size
+  if piles.mixed_at is [at] and not line_up(children[at], covers[at], group, edit out) {
+    return false
+  }
+
+  spec middle = out[start..]
+  out.extend(after)
   proof piles_line_up(sorted, children, before, middle, after, group)
-  before + middle + after
+  prove out == old out + (before + middle + after)
+  true
 }
 
 // The children have to read as some that are outside, one of any cover, and some that are inside,
 // either forward or backward.
-fn row_of_reversible(children: [Node], covers: [Cover], group: Group) -> List<Node>? {
+fn line_up_reversible(
+  children: [Node],
+  covers: [Cover],
+  group: Group,
+  edit out: List<Node>,
+) -> Bool {
   proved require describe(covers, children, group)
     and is_mixed(items_of(children), group)
     and children.size >= 2
-  claim lines_up(result, :reversible, children, group)
-  claim if result is some(row) { row.size >= 2 }
+  claim if result {
+    appends_row(old out, out, :reversible, children, group) and out.size >= old out.size + 2
+  } else {
+    has_no_row(:reversible, children, group)
+  }
 
   (first, last) = touched_span(covers)
   proof row_needs_each_child(:reversible, children, group)
   if are_inside(covers[first + 1..]) {
-    row = try row_of(children[first], covers[first], group)
+    out.extend(children[..first])
+    spec start = out.size
+    if not line_up(children[first], covers[first], group, edit out) { return false }
+    spec row = out[start..]
+    out.extend(children[first + 1..])
     proof lines_up_forward(children, covers, first, row, group)
-    children[..first] + row + children[first + 1..]
+    prove out == old out + (children[..first] + row + children[first + 1..])
+    true
   } else if are_inside(covers[..last]) {
-    row = try row_of(children[last], covers[last], group)
+    out.append(children[last + 1..].reversed())
+    spec start = out.size
+    if not line_up(children[last], covers[last], group, edit out) { return false }
+    spec row = out[start..]
+    out.append(children[..last].reversed())
     proof lines_up_backward(children, covers, last, row, group)
-    children[last + 1..].reversed() + row + children[..last].reversed()
+    prove out == old out + (children[last + 1..].reversed() + row + children[..last].reversed())
+    true
   } else {
     proof lines_up_neither_way(children, covers, first, last, group)
-    none
+    false
   }
 }
 
-// A branch's children, by how much of each is in the group. There's a row for each mixed child.
+// A branch's children, by how much of each is in the group. The mixed ones are kept by position,
+// since their covers are needed too.
 type Piles {
   outside: List<Node> = [],
   inside: List<Node> = [],
   mixed: ProofOnly<List<Node>> = proof_only([]),
-  rows: List<List<Node>> = [],
+  mixed_at: List<Size> = [],
 }
 
-// Returns none if a mixed child can't have its members at one end.
-fn sort_into_piles(children: [Node], covers: [Cover], group: Group) -> Piles? {
+fn sort_into_piles(children: [Node], covers: [Cover], group: Group) -> Piles {
   proved require describe(covers, children, group)
-  claim match result {
-    some(piles) => piles.hold(children, group) and every row in piles.rows { row.size >= 2 }
-    none => any child in children { has_no_row(:any_order, [child], group) }
-  }
+  claim result.hold(children, group)
 
   var piles = Piles {}
   for at, child in children {
-    // Each child so far is in just one pile, and each mixed one has its row.
+    // Each child so far is in just one pile.
     invariant piles.hold(children[..at], group)
 
     match covers[at] {
       :outside => piles.outside.push(child)
       :inside => piles.inside.push(child)
       :mixed(_) => {
-        piles.rows.push(try row_of(child, covers[at], group))
+        piles.mixed_at.push(at)
         piles.mixed = proof_only(piles.mixed + [child])
       }
     }
@@ -331,6 +388,23 @@ spec fn lines_up(answer: List<Node>?, kind: Kind, nodes: [Node], group: [Bool]) 
   }
 }
 
+spec fn appends_row(
+  before: [Node],
+  after: [Node],
+  kind: Kind,
+  nodes: [Node],
+  group: [Bool],
+) -> Bool {
+  before.is_prefix_of(after) and is_row_for(after[before.size..], kind, nodes, group)
+}
+
+// There's a row for each of these mixed nodes.
+spec fn are_rows_for(rows: [List<Node>], nodes: [Node], group: [Bool]) -> Bool {
+  rows.size == nodes.size and every at in 0..rows.size {
+    rows[at].size >= 2 and is_row_for(rows[at], :any_order, [nodes[at]], group)
+  }
+}
+
 spec fn is_bundle(row: [Node], nodes: [Node]) -> Bool {
   is_permutation(items_of(row), items_of(nodes))
     and every layout: Layout, way: Bool { is_row(row, layout, way) == is_pile(nodes, layout) }
@@ -341,6 +415,8 @@ spec fn Piles.hold(self, nodes: [Node], group: [Bool]) -> Bool {
     and (every child in @outside { not has_member(items_in(child), group) })
     and (every child in @inside { not has_other(items_in(child), group) })
     and (every child in @mixed { is_mixed(items_in(child), group) })
-    and @rows.size == @mixed.size
-    and every at in 0..@rows.size { is_row_for(@rows[at], :any_order, [@mixed[at]], group) }
+    and @mixed_at.size == @mixed.size
+    and every i in 0..@mixed.size {
+      @mixed_at[i] < nodes.size and nodes[@mixed_at[i]] == @mixed[i]
+    }
 }

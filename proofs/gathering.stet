@@ -71,9 +71,9 @@ proof fn tree_needs_each_row(kind: Kind, nodes: [Node], covers: [Cover], group: 
 // Of three mixed nodes, the middle one would have another item between two members.
 proof fn tree_needs_two_mixed_children(piles: Piles, nodes: [Node], group: [Bool]) {
   require piles.hold(nodes, group)
-  claim if piles.rows.size > 2 { has_no_tree(:any_order, nodes, group) }
+  claim if piles.mixed.size > 2 { has_no_tree(:any_order, nodes, group) }
 
-  if piles.rows.size > 2 {
+  if piles.mixed.size > 2 {
     all = piles.outside + piles.mixed + piles.inside
     at = piles.outside.size
     pile_regathered(all, nodes, group)
@@ -250,15 +250,16 @@ proof fn piles_make_a_run(
   piles: Piles,
   nodes: [Node],
   covers: [Cover],
+  rows: [List<Node>],
   middle: [Node],
   run: [Node],
   group: [Bool],
 ) {
   require piles.hold(nodes, group), describe(covers, nodes, group), is_spread(covers)
-  require is_bundle(middle, piles.inside)
-  require (piles.rows.size == 0 and run == middle)
-    or (piles.rows.size == 1 and run == middle + piles.rows[0].reversed())
-    or (piles.rows.size == 2 and run == piles.rows[0] + middle + piles.rows[1].reversed())
+  require are_rows_for(rows, piles.mixed, group), is_bundle(middle, piles.inside)
+  require (rows.size == 0 and run == middle)
+    or (rows.size == 1 and run == middle + rows[0].reversed())
+    or (rows.size == 2 and run == rows[0] + middle + rows[1].reversed())
   claim run.size > 0
   claim stands_for(:reversible, run, :any_order, piles.mixed + piles.inside, group)
 
@@ -266,15 +267,15 @@ proof fn piles_make_a_run(
   cover_of_nodes(piles.inside, group)
   cover_of_nodes(piles.mixed + piles.inside, group)
   bundle_lines_up(middle, piles.inside, group)
-  if piles.rows.size == 1 {
-    pile_meets_node(piles.inside, piles.mixed[0], middle, piles.rows[0], group)
+  if rows.size == 1 {
+    pile_meets_node(piles.inside, piles.mixed[0], middle, rows[0], group)
     pile_regathered(piles.inside + [piles.mixed[0]], piles.mixed + piles.inside, group)
   }
 
-  if piles.rows.size == 2 {
+  if rows.size == 2 {
     near = [piles.mixed[0]] + piles.inside
-    rows_of_piles_join([piles.mixed[0]], piles.inside, piles.rows[0], middle, group)
-    pile_meets_node(near, piles.mixed[1], piles.rows[0] + middle, piles.rows[1], group)
+    rows_of_piles_join([piles.mixed[0]], piles.inside, rows[0], middle, group)
+    pile_meets_node(near, piles.mixed[1], rows[0] + middle, rows[1], group)
     prove piles.mixed == [piles.mixed[0], piles.mixed[1]]
     pile_regathered(near + [piles.mixed[1]], piles.mixed + piles.inside, group)
   }

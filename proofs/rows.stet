@@ -1,4 +1,4 @@
-// Why `row_of` keeps exactly the layouts that have the group at one end of a node.
+// Why `line_up` keeps exactly the layouts that have the group at one end of a node.
 
 part of reduce
 
@@ -53,9 +53,9 @@ proof fn pile_reordered(a: [Node], b: [Node], group: [Bool]) {
 // Of two mixed nodes, the first would have a member before one of the second's other items.
 proof fn row_needs_one_mixed_child(piles: Piles, nodes: [Node], group: [Bool]) {
   require piles.hold(nodes, group)
-  claim if piles.rows.size > 1 { has_no_row(:any_order, nodes, group) }
+  claim if piles.mixed.size > 1 { has_no_row(:any_order, nodes, group) }
 
-  if piles.rows.size > 1 {
+  if piles.mixed.size > 1 {
     all = piles.outside + piles.mixed + piles.inside
     pile_reordered(all, nodes, group)
     prove every layout: Layout, way: Bool { not can_end(:any_order, all, group, layout, way) } by {
@@ -138,8 +138,8 @@ proof fn piles_line_up(
   group: [Bool],
 ) {
   require piles.hold(nodes, group), is_bundle(before, piles.outside), is_bundle(after, piles.inside)
-  require (piles.rows.size == 0 and middle.size == 0)
-    or (piles.rows.size == 1 and middle == piles.rows[0])
+  require (piles.mixed.size == 0 and middle.size == 0)
+    or (piles.mixed.size == 1 and is_row_for(middle, :any_order, [piles.mixed[0]], group))
   claim is_row_for(before + middle + after, :any_order, nodes, group)
 
   cover_of_nodes(piles.outside, group)
@@ -273,7 +273,7 @@ proof fn lines_up_neither_way(
 
 proof fn unmixed_children_fill_both_piles(piles: Piles, nodes: [Node], group: [Bool]) {
   require piles.hold(nodes, group), is_mixed(items_of(nodes), group)
-  claim if piles.rows.size == 0 { piles.outside.size > 0 and piles.inside.size > 0 }
+  claim if piles.mixed.size == 0 { piles.outside.size > 0 and piles.inside.size > 0 }
 
   prove any child in nodes { has_member(items_in(child), group) }
   prove any child in nodes { has_other(items_in(child), group) }
