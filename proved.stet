@@ -75,6 +75,8 @@ pub fn offer_all(items: [Text], groups: [Group]) -> History {
   for at, group in groups {
     invariant history.tree.item_list() == items
     invariant history.is_exact(items)
+
+    // Each group so far was accepted if it could be.
     invariant history.accepted == accepted_of(items, groups[..at])
 
     history.tree.add_group(group) catch refusal {

@@ -222,7 +222,6 @@ fn line_up_any_order(
   spec middle = out[start..]
   out.extend(after)
   proof piles_line_up(sorted, children, before, middle, after, group)
-  prove out == old out + (before + middle + after)
   true
 }
 
@@ -252,7 +251,6 @@ fn line_up_reversible(
     spec row = out[start..]
     out.extend(children[first + 1..])
     proof lines_up_forward(children, covers, first, row, group)
-    prove out == old out + (children[..first] + row + children[first + 1..])
     true
   } else if are_inside(covers[..last]) {
     out.append(children[last + 1..].reversed())
@@ -261,7 +259,6 @@ fn line_up_reversible(
     spec row = out[start..]
     out.append(children[..last].reversed())
     proof lines_up_backward(children, covers, last, row, group)
-    prove out == old out + (children[last + 1..].reversed() + row + children[..last].reversed())
     true
   } else {
     proof lines_up_neither_way(children, covers, first, last, group)

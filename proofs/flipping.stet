@@ -35,7 +35,6 @@ proof fn children_are_in_order(nodes: [Node], i: Int, j: Int, base: Layout) {
   claim if i < j { end_of(nodes[i], base) < start_of(nodes[j], base) }
   claim if j < i { end_of(nodes[j], base) < start_of(nodes[i], base) }
 
-  child_is_laid_out(nodes, i, base)
   child_is_laid_out(nodes, j, base)
   ends_bound_items(nodes[i], base)
   ascending_children(nodes, max(i, j), base)

@@ -144,7 +144,11 @@ proof fn piles_line_up(
 
   cover_of_nodes(piles.outside, group)
   cover_of_nodes(piles.inside, group)
+
+  // The outside pile has no members, so its bundle is already a row.
   bundle_lines_up(before, piles.outside, group)
+
+  // So is the inside pile's, which has nothing else.
   bundle_lines_up(after, piles.inside, group)
   rows_of_piles_join(piles.outside, piles.mixed, before, middle, group)
   rows_of_piles_join(piles.outside + piles.mixed, piles.inside, before + middle, after, group)
@@ -212,7 +216,6 @@ proof fn lines_up_forward(nodes: [Node], covers: [Cover], at: Int, row: [Node], 
   require is_row_for(row, :any_order, [nodes[at]], group)
   claim is_row_for(nodes[..at] + row + nodes[at + 1..], :reversible, nodes, group)
 
-  cover_of_nodes(nodes[..at], group)
   faces_one_way(nodes[..at], nodes[at], nodes[at + 1..], row, group)
 }
 

@@ -128,7 +128,6 @@ proof fn children_have_the_same_items(a: Node, b: Node, from: Int, base: Layout)
     and every at in from..ours.size { items_in(ours[at]) == items_in(theirs[at]) }
 
   if from < ours.size and from < theirs.size {
-    flip_alike_both_ways(a, b, base)
     child_is_no_longer(a, b, from, base)
 
     // Nor is theirs longer than ours, so the next two start at the same item.
@@ -199,11 +198,4 @@ pub proof fn flips_determine_tree(a: Node, b: Node, base: Layout) {
       flips_determine_tree(our.children[at], their.children[at], base)
     }
   }
-}
-
-proof fn flip_alike_both_ways(a: Node, b: Node, base: Layout) {
-  require flip_alike(a, b, base)
-  claim flip_alike(b, a, base)
-
-  first_is_stored_first(a)
 }
