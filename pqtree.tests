@@ -162,11 +162,15 @@ test "the first unknown item is reported, even if the group would conflict too" 
 }
 
 // Building this many levels through `add_group` would take a minute, so they're joined by hand.
+// It's too deep for JavaScript's stack, so the tests that use it fail under `stet test --js`.
 const level_count = 50_000
 
 // Each level has the one below it, and one more item, or two if it's reversible. `nested` lists the
 // items from the bottom up. Four items that are in no group come after those.
 fn deep_tree(kind: Kind, nested: [Int]) -> PqTree<Int> {
+  require nested.size > 0 and nested.sorted() == numbers_below(nested.size)
+  require kind is :any_order or nested.size % 2 == 1
+
   var deep = Node.item(nested[0])
   for added in nested[1..].chunks(if kind is :reversible { 2 } else { 1 }) {
     deep = join(kind, [deep] + added.map(number => Node.item(number)))
