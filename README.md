@@ -1,7 +1,7 @@
 # pqtree
 Finds the orders in which your items can go when some groups of them have to stay side by side, such as a table's columns under their headings, or a book's chapters. Groups may overlap. You add them one at a time, and the package keeps a PQ-tree that stands for every ordering that's left, however many there are.
 
-Add it to your project with `stet add PATH/TO/THIS/FOLDER local/pqtree`.
+Add it to your project with `stet add PATH/TO/THIS/FOLDER local/pqtree`. Your first `stet release` proves the package's claims again, which takes about half a minute.
 
 ```stet
 import local/pqtree { PqTree }
@@ -37,7 +37,7 @@ A group can't be removed. To try one out or to undo it, keep a `copy` of the tre
 ## Speed
 Adding a group, or making an ordering, takes time roughly in proportion to the number of items in the tree, however small the group is. bench/main.stet adds about as many groups as there are items. That takes 20 to 60 ms in all for 1,000 items, and 2 to 8 s for 10,000.
 
-The calls recurse as deep as the groups are nested. A native program's stack holds 100,000 levels, which it takes billions of group members to build. A browser's holds far fewer.
+The calls recurse as deep as the groups are nested. A native program's stack holds 100,000 levels, which it takes billions of group members to build. Built as JavaScript, 2,000 levels fit and 4,000 don't, and a browser may hold fewer.
 
 ## What's proved
 - The tree allows exactly the orderings of your items in which every accepted group is contiguous.
@@ -54,7 +54,7 @@ The claims about one call are in pqtree.stet, and proved.stet joins them up over
 
 ### Where the proofs stop
 - Stet proves generic code one type at a time. The claims about one call are proved for Int, Text and a record of a Text and an Int, and so is the rule that the items and the allowed orderings determine the tree. Those about a series of groups are proved for Text. Other types run the same code, with no proof of their own.
-- An index is an Int, so `ordering_at` and `orderings` can't get past the first 2^63 orderings.
+- An index is an Int, so `ordering_at` and `orderings` can't get past the first 2^63 orderings. If there are more, a random index isn't a fair draw from them all. For that, make the choices yourself from `shape()`.
 - The proof that two lists are the same uses Stet's model of a Set, which leaves out the hash table that no code can see.
 - Nothing is proved about time, memory or the depth of the stack.
 
