@@ -2,7 +2,7 @@
 
 ## Open questions
 - SPEC.md doesn't say when a count is "too large". Here that's any count that doesn't fit in an Int, which is above 2^63 - 1. Twenty items with no groups can be counted, and twenty-one can't.
-- SPEC.md doesn't say how many items there may be. Here every group visits the whole tree, so about as many groups as items take 1 to 4 s for 10,000 items, and 12 to 42 s for 30,000. That suits columns, shelves and chapters. Are much larger lists wanted? They'd need a tree that's edited in place, as in Booth and Lueker's paper, and new proofs for it.
+- SPEC.md doesn't say how many items there may be. Here every group visits the whole tree, so about as many groups as items take a few seconds for 10,000 items, and up to 40 s or so for 30,000. That suits columns, shelves and chapters. Are much larger lists wanted? They'd need a tree that's edited in place, as in Booth and Lueker's paper, and new proofs for it.
 
 ## Rules that must always hold
 1. No ordering that I'm given splits a group that was accepted.

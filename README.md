@@ -1,7 +1,7 @@
 # pqtree
 Finds the orders in which your items can go when some groups of them have to stay side by side, such as a table's columns under their headings, or a book's chapters. Groups may overlap. You add them one at a time, and the package keeps a PQ-tree that stands for every ordering that's left, however many there are.
 
-Add it to your project with `stet add PATH/TO/THIS/FOLDER local/pqtree`. Your first `stet release` proves the package's claims again, which takes about half a minute.
+Add it to your project with `stet add PATH/TO/THIS/FOLDER local/pqtree`. Your first `stet release` repeats some of the package's proofs, which takes about half a minute.
 
 ```stet
 import local/pqtree { PqTree }
