@@ -5,16 +5,18 @@ pub module
 
 must only panic explicitly
 
+import bitset { BitSet }
 import ./layout as layouts { Layout, same_items }
 import ./meaning { fits, has_items_below, is_pile, is_row, items_in, items_of }
 import ./node { Node, join }
 import ./rank
-import ./reduce { reduce }
+import ./replay
+import ./roster as rosters { Entry, Roster }
 
 part proofs/pqtree, proofs/shape, proofs/sameness
 
 // There's no root if there are no items.
-pub type PqTree<T: Key + Copy + Owned> { items: Set<T>, root: Node? }
+pub type PqTree<T: Key + Copy + Owned> { items: Set<T>, root: Node?, roster: Roster }
   // The leaves have each item's number once.
   claim match @root {
     some(root) => is_permutation(items_in(root), range_list(0, @items.size))
@@ -51,10 +53,13 @@ pub fn PqTree.new(items: [T]) -> PqTree<T> fails DuplicateItem {
     if not distinct.add(item) { fail DuplicateItem { position } }
   }
 
-  if items.is_empty() { return PqTree { items: distinct, root: none } }
+  if items.is_empty() {
+    return PqTree { items: distinct, root: none, roster: Roster.new() }
+  }
+
   leaves = List.filled_by(items.size, number => Node.item(number))
   proof leaves_allow_anything(items, leaves)
-  PqTree { items: distinct, root: join(:any_order, leaves) }
+  PqTree { items: distinct, root: join(:any_order, leaves), roster: Roster.new() }
 }
 
 // Why a group wasn't added. `conflict` means that no ordering keeps it together along with the
@@ -100,16 +105,38 @@ pub fn PqTree.add_group(edit self, group: [T]) fails Refusal {
   claim terminates
   claim never panics except ["deep recursion"]
 
-  var in_group = List.filled(@items.size, false)
-  for position, item in group {
-    number = @items.position(item) else fail :unknown_item(position)
-    in_group[number] = true
+  members = @members_of(group)
+  if @root is some(root) {
+    narrowed = replay.narrow(root, members, @items.size) else fail :conflict
+    @root = narrowed
   }
 
-  root = @root else return
-  proof contiguous_by_number(@item_list(), items_in(root), group, in_group)
-  reduced = reduce(root, in_group) else fail :conflict
-  @root = reduced
+  @roster.add(members)
+}
+
+// Returns the numbers of the group's items.
+fn PqTree.members_of(self, group: [T]) -> BitSet fails Refusal {
+  var members = BitSet.new()
+  for position, item in group {
+    number = @items.position(item) else fail :unknown_item(position)
+    members.add(number)
+  }
+
+  members
+}
+
+// A group that was accepted. It has each member once, in the order of the list that `new` was
+// given.
+pub data StandingGroup<T: Owned> { number: Int, members: List<T> }
+
+// Lists the standing groups by rising number.
+pub fn PqTree.groups(self) -> List<StandingGroup<T>> { @list(@roster.entries) }
+
+fn PqTree.list(self, entries: [Entry]) -> List<StandingGroup<T>> {
+  entries.map(entry => StandingGroup {
+    number: entry.number,
+    members: entry.members.list().map(number => @item_at(number)),
+  })
 }
 
 // Returns an ordering that the tree allows. It's the one that comes first in dictionary order,

@@ -166,7 +166,8 @@ test "the first unknown item is reported, even if the group would conflict too" 
 const level_count = 50_000
 
 // Each level has the one below it, and one more item, or two if it's reversible. `nested` lists the
-// items from the bottom up. Four items that are in no group come after those.
+// items from the bottom up. Four items that are in no group come after those. The levels aren't
+// standing groups, so this tree is only good for adding groups and reading orderings.
 fn deep_tree(kind: Kind, nested: [Int]) -> PqTree<Int> {
   require nested.size > 0 and nested.sorted() == numbers_below(nested.size)
   require kind is :any_order or nested.size % 2 == 1
@@ -178,7 +179,7 @@ fn deep_tree(kind: Kind, nested: [Int]) -> PqTree<Int> {
 
   items = numbers_below(nested.size + 4)
   free = items[nested.size..].map(number => Node.item(number))
-  PqTree { items: Set.of(items), root: join(:any_order, [deep] + free) }
+  PqTree { items: Set.of(items), root: join(:any_order, [deep] + free), roster: Roster.new() }
 }
 
 // Work that's quadratic in the levels runs far past these tests' time limit, so don't raise that.
