@@ -105,13 +105,32 @@ pub fn PqTree.add_group(edit self, group: [T]) fails Refusal {
   claim terminates
   claim never panics except ["deep recursion"]
 
+  _ = @add(none, group)
+}
+
+// A standing group already has this name.
+pub data NameInUse {}
+
+NameInUse is Shown {
+  fn text(self) -> Text { "a standing group already has that name" }
+}
+
+// Adds a group as `add_group` does, under a name, and returns its number. The name may be any text,
+// and is compared exactly.
+pub fn PqTree.add_named_group(edit self, name: Str, group: [T]) -> ignorable Int
+    fails NameInUse | Refusal {
+  if @roster.has_name(name) { fail NameInUse {} }
+  @add(name, group)
+}
+
+fn PqTree.add(edit self, name: Str?, group: [T]) -> Int fails Refusal {
   members = @members_of(group)
   if @root is some(root) {
     narrowed = replay.narrow(root, members, @items.size) else fail :conflict
     @root = narrowed
   }
 
-  @roster.add(members)
+  @roster.add(name, members)
 }
 
 // Returns the numbers of the group's items.
@@ -127,7 +146,7 @@ fn PqTree.members_of(self, group: [T]) -> BitSet fails Refusal {
 
 // A group that was accepted. It has each member once, in the order of the list that `new` was
 // given.
-pub data StandingGroup<T: Owned> { number: Int, members: List<T> }
+pub data StandingGroup<T: Owned> { number: Int, name: Text?, members: List<T> }
 
 // Lists the standing groups by rising number.
 pub fn PqTree.groups(self) -> List<StandingGroup<T>> { @list(@roster.entries) }
@@ -135,6 +154,7 @@ pub fn PqTree.groups(self) -> List<StandingGroup<T>> { @list(@roster.entries) }
 fn PqTree.list(self, entries: [Entry]) -> List<StandingGroup<T>> {
   entries.map(entry => StandingGroup {
     number: entry.number,
+    name: entry.name,
     members: entry.members.list().map(number => @item_at(number)),
   })
 }

@@ -154,6 +154,7 @@ test "the failures say what went wrong" {
   expect "{DuplicateItem { position: 2 }}" == "the item at position 2 is already in the list"
   expect "{Refusal.unknown_item(1)}" == "the group's item at position 1 isn't in the tree"
   expect "{Refusal.conflict}" == "the group can't be kept together along with the earlier groups"
+  expect "{NameInUse {}}" == "a standing group already has that name"
 }
 
 test "the first unknown item is reported, even if the group would conflict too" {
