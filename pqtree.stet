@@ -8,7 +8,7 @@ must only panic explicitly
 import bitset { BitSet }
 import ./layout as layouts { Layout, same_items }
 import ./meaning { fits, has_items_below, is_pile, is_row, items_in, items_of }
-import ./node { Node, join }
+import ./node { Node }
 import ./rank
 import ./replay
 import ./roster as rosters { Entry, Roster }
@@ -53,18 +53,12 @@ pub fn PqTree.new(items: [T]) -> PqTree<T> fails DuplicateItem {
     if not distinct.add(item) { fail DuplicateItem { position } }
   }
 
-  if items.is_empty() {
-    return PqTree { items: distinct, root: none, roster: Roster.new() }
-  }
-
-  leaves = List.filled_by(items.size, number => Node.item(number))
-  proof leaves_allow_anything(items, leaves)
-  PqTree { items: distinct, root: join(:any_order, leaves), roster: Roster.new() }
+  root: Node? = if items.is_empty() { none } else { replay.free_tree(items.size) }
+  PqTree { items: distinct, root, roster: Roster.new() }
 }
 
 // Why a group wasn't added. `conflict` means that no ordering keeps it together along with the
-// groups that were accepted. `unknown_item` has the position in the group of an item that the tree
-// lacks.
+// standing groups. `unknown_item` has the position in the group of an item that the tree lacks.
 pub type Refusal = conflict | unknown_item(Size)
 
 Refusal is Shown {
@@ -144,8 +138,8 @@ fn PqTree.members_of(self, group: [T]) -> BitSet fails Refusal {
   members
 }
 
-// A group that was accepted. It has each member once, in the order of the list that `new` was
-// given.
+// A group that was accepted and hasn't been removed. It has each member once, in the order of the
+// list that `new` was given.
 pub data StandingGroup<T: Owned> { number: Int, name: Text?, members: List<T> }
 
 // Lists the standing groups by rising number.
@@ -157,6 +151,37 @@ fn PqTree.list(self, entries: [Entry]) -> List<StandingGroup<T>> {
     name: entry.name,
     members: entry.members.list().map(number => @item_at(number)),
   })
+}
+
+// No standing group has this number or name.
+pub data NoSuchGroup {}
+
+NoSuchGroup is Shown {
+  fn text(self) -> Text { "there's no such group" }
+}
+
+// Removes the standing group that has this number, and frees its name. The others keep their
+// numbers. It takes about as long as adding them all again.
+pub fn PqTree.remove_group(edit self, number: Int) fails NoSuchGroup {
+  at = @roster.entries.find_where(entry => entry.number == number) else fail NoSuchGroup {}
+  @remove_at(at)
+}
+
+// Like `remove_group`, for the standing group that has this name.
+pub fn PqTree.remove_named_group(edit self, name: Str) fails NoSuchGroup {
+  at = @roster.entries.find_where(entry => entry.name == name) else fail NoSuchGroup {}
+  @remove_at(at)
+}
+
+// A tree doesn't record which group caused which branch, so it's built again from those that stay.
+fn PqTree.remove_at(edit self, at: Size) {
+  require at < @roster.entries.size
+
+  @roster.remove_at(at)
+  if @items.is_empty() { return }
+  rebuilt = replay.narrow_by_all(replay.free_tree(@items.size), @roster.entries, @items.size)
+    else panic("groups that fit together still do without one")
+  @root = rebuilt
 }
 
 // Returns an ordering that the tree allows. It's the one that comes first in dictionary order,

@@ -1,4 +1,4 @@
-import ./node { Kind }
+import ./node { Kind, join }
 
 test "a new tree has the items in the order that they were given" {
   tree = PqTree<Text>.new(["name", "city", "age"])
@@ -155,6 +155,7 @@ test "the failures say what went wrong" {
   expect "{Refusal.unknown_item(1)}" == "the group's item at position 1 isn't in the tree"
   expect "{Refusal.conflict}" == "the group can't be kept together along with the earlier groups"
   expect "{NameInUse {}}" == "a standing group already has that name"
+  expect "{NoSuchGroup {}}" == "there's no such group"
 }
 
 test "the first unknown item is reported, even if the group would conflict too" {

@@ -6,11 +6,13 @@ import bitset { BitSet }
 // tree share them.
 pub data Entry { number: Int, name: Text?, members: Frozen<BitSet> }
 
-pub type Roster { pub readonly entries: List<Entry>, names: Set<Text> }
+// `retired` has the numbers of the groups that were removed. A counter would be smaller, but could
+// overflow, and importers rest their own claims on the one that adding a group never panics.
+pub type Roster { pub readonly entries: List<Entry>, names: Set<Text>, retired: List<Int> }
 
-pub fn Roster.new() -> Roster { Roster { entries: [], names: Set() } }
+pub fn Roster.new() -> Roster { Roster { entries: [], names: Set(), retired: [] } }
 
-pub fn Roster.next_number(self) -> Int { @entries.size + 1 }
+pub fn Roster.next_number(self) -> Int { @entries.size + @retired.size + 1 }
 
 pub fn Roster.has_name(self, name: Str) -> Bool { @names.has(name) }
 
@@ -20,4 +22,12 @@ pub fn Roster.add(edit self, name: Str?, take members: BitSet) -> Int {
   if name is some(text) { @names.add(text) }
   @entries.push(Entry { number, name, members: Frozen.of(members) })
   number
+}
+
+pub fn Roster.remove_at(edit self, at: Size) {
+  require at < @entries.size
+
+  entry = @entries.remove(at)
+  if entry.name is some(name) { @names.swap_remove(name) }
+  @retired.push(entry.number)
 }

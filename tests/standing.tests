@@ -1,6 +1,6 @@
 // Numbers, names, lists and removes groups, through the package's public calls.
 
-import pqtree { NameInUse, PqTree, StandingGroup }
+import pqtree { NameInUse, NoSuchGroup, PqTree, StandingGroup }
 
 test "every accepted group stands under the next number, and a refusal uses none" {
   var tree = PqTree<Int>.new([30, 10, 40, 20])
@@ -22,6 +22,8 @@ test "a tree of no items has standing groups too" {
   var tree = PqTree<Int>.new([])
   tree.add_group([])
   expect tree.groups() == [StandingGroup { number: 1, name: none, members: [] }]
+  tree.remove_group(1)
+  expect tree.groups().is_empty() and tree.count() == 1
 }
 
 test "a named group shares the numbers, and a name in use is refused first" {
@@ -51,4 +53,56 @@ test "a name is any text, and is compared exactly" {
     expect tree.add_named_group(name, []) fails NameInUse {}
     expect tree.groups()[at + 1].name == name
   }
+}
+
+test "a removal frees just what no other standing group holds" {
+  var tree = PqTree<Char>.new("abcd".char_list())
+  for group in "ab bc abc ab".words() { tree.add_group(group.char_list()) }
+  expect tree.count() == 4
+  tree.remove_group(1)
+  expect tree.count() == 4
+  tree.remove_group(4)
+  expect tree.count() == 8 and tree.outline() == "((a (b c)) d)"
+  tree.remove_group(2)
+  expect tree.count() == 12 and tree.outline() == "((a b c) d)"
+  tree.remove_group(3)
+  expect tree.count() == 24 and tree.groups().is_empty()
+  tree.add_group([])
+  expect tree.groups() == [StandingGroup { number: 5, name: none, members: [] }]
+}
+
+test "removing a group that doesn't stand changes nothing" {
+  var tree = PqTree<Char>.new("abcd".char_list())
+  tree.add_named_group("billing", ['a', 'b'])
+  tree.add_named_group("gone", ['b', 'c'])
+  tree.add_group(['d'])
+  tree.remove_group(2)
+  before = tree.groups()
+  expect tree.remove_group(each(2, 0, 4, -1, Int.min_value(), Int.max_value())) fails NoSuchGroup {}
+  expect tree.remove_named_group(each("Billing", "gone", "", "1")) fails NoSuchGroup {}
+  expect tree.groups() == before and tree.outline() == "((a b) c d)"
+}
+
+test "a removal frees the name but not the number, and brings no refused group back" {
+  var tree = PqTree<Char>.new("abc".char_list())
+  tree.add_group(['a', 'b'])
+  tree.add_named_group("x", ['b', 'c'])
+  expect tree.add_group(['a', 'c']) fails :conflict
+  if each(true, false) { tree.remove_group(2) } else { tree.remove_named_group("x") }
+  expect tree.outline() == "((a b) c)"
+  expect tree.add_named_group("x", []) == 3
+}
+
+test "a copy has the same groups, names and next number, and is independent" {
+  var tree = PqTree<Char>.new("abc".char_list())
+  expect tree.add_named_group("x", ['a', 'b']) == 1
+
+  var other = copy tree
+  expect other.add_named_group("x", []) fails NameInUse {}
+  other.remove_named_group("x")
+  expect other.add_named_group("x", ['b', 'c']) == 2
+
+  expect tree.groups() == [StandingGroup<Char> { number: 1, name: "x", members: ['a', 'b'] }]
+  expect tree.add_named_group("y", []) == 2
+  expect other.groups() == [StandingGroup<Char> { number: 2, name: "x", members: ['b', 'c'] }]
 }
