@@ -9,6 +9,7 @@ import bitset { BitSet }
 import ./layout as layouts { Layout, same_items }
 import ./meaning { fits, has_items_below, is_pile, is_row, items_in, items_of }
 import ./node { Node }
+import ./obstacles
 import ./rank
 import ./replay
 import ./roster as rosters { Entry, Roster }
@@ -182,6 +183,21 @@ fn PqTree.remove_at(edit self, at: Size) {
   rebuilt = replay.narrow_by_all(replay.free_tree(@items.size), @roster.entries, @items.size)
     else panic("groups that fit together still do without one")
   @root = rebuilt
+}
+
+// Returns the standing groups to remove so that this one is accepted, by rising number. Older
+// groups take priority: each is kept if it fits with this group and with those kept before it. The
+// list is empty if the group fits already, and the only failure is `:unknown_item`.
+pub fn PqTree.to_give_up_for(self, group: [T]) -> List<StandingGroup<T>> fails Refusal {
+  base = @base_if_refused(group) else return []
+  @list(obstacles.misfits(base, @roster.entries, @items.size))
+}
+
+// Returns the tree that keeps just this group together, or none if the group would be accepted.
+fn PqTree.base_if_refused(self, group: [T]) -> Node? fails Refusal {
+  members = @members_of(group)
+  if replay.narrow(try @root, members, @items.size) is not none { return none }
+  replay.tree_of_one(members, @items.size)
 }
 
 // Returns an ordering that the tree allows. It's the one that comes first in dictionary order,

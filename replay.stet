@@ -23,3 +23,10 @@ pub fn narrow_by_all(root: Node, entries: [Entry], item_count: Size) -> Node? {
   for entry in entries { narrowed = try narrow(narrowed, entry.members, item_count) }
   narrowed
 }
+
+// Returns the tree that keeps just this group together.
+pub fn tree_of_one(members: BitSet, item_count: Size) -> Node {
+  require item_count > 0
+
+  narrow(free_tree(item_count), members, item_count) else panic("a group by itself always fits")
+}
