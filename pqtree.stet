@@ -185,6 +185,15 @@ fn PqTree.remove_at(edit self, at: Size) {
   @root = rebuilt
 }
 
+// Says why a group doesn't fit. Returns some standing groups, by rising number, that no ordering
+// keeps together along with this one, though one would if any of them were left out. Of several
+// such clashes, it's the one whose highest number is lowest, then its next highest, and so on. The
+// list is empty if the group fits, and the only failure is `:unknown_item`.
+pub fn PqTree.clash_with(self, group: [T]) -> List<StandingGroup<T>> fails Refusal {
+  base = @base_if_refused(group) else return []
+  @list(obstacles.clash(base, @roster.entries, @items.size))
+}
+
 // Returns the standing groups to remove so that this one is accepted, by rising number. Older
 // groups take priority: each is kept if it fits with this group and with those kept before it. The
 // list is empty if the group fits already, and the only failure is `:unknown_item`.
