@@ -1,6 +1,6 @@
 // Tries trees that have too many orderings for the model to list.
 
-import pqtree { PqTree, Shape }
+import pqtree { PqTree, Shape, StandingGroup }
 import random { Rng }
 
 // The groups are all runs of one hidden ordering, so they fit together. The items aren't sorted, so
@@ -130,4 +130,57 @@ test "the same items and accepted groups give the same list, however they came" 
   for index in [rng.below(end), end - 1] {
     expect roundabout.ordering_at(index) == direct.ordering_at(index)
   }
+}
+
+test "after removals, a larger tree is like a new one of the groups that stay" (seed: Int) {
+  var rng = random.new(seed)
+  puzzle = Puzzle.new(edit rng)
+  var tree = puzzle.tree(), staying = List<List<Int>>()
+  for at in shuffled(List.filled_by(puzzle.groups.size, at => at), edit rng) {
+    if rng.chance(0.4) { tree.remove_group(at + 1) } else { staying.push(puzzle.groups[at]) }
+  }
+
+  fresh = Puzzle { ..puzzle, groups: staying }.tree()
+  expect tree.shape() == fresh.shape()
+  end = fresh.count() catch _ { Int.max_value() }
+  for index in [0, rng.below(end), end - 1, end] {
+    expect tree.ordering_at(index) == fresh.ordering_at(index)
+  }
+}
+
+fn Puzzle.fits(self, proposed: [Int], groups: [StandingGroup<Int>]) -> Bool {
+  var tree = Puzzle { ..self, groups: groups.map(group => group.members) }.tree()
+  tree.add_group(proposed) catch :conflict { return false }
+  true
+}
+
+test "a larger tree's clash is what's left if the newest groups are spared first" (seed: Int) {
+  var rng = random.new(seed)
+  puzzle = Puzzle.new(edit rng)
+  tree = puzzle.tree()
+  proposed = rng.sample(puzzle.items, each(2, 3, 6))
+
+  var blamed = tree.groups()
+  if puzzle.fits(proposed, blamed) { blamed.clear() }
+  for group in reverse tree.groups() {
+    others = blamed.filter(other => other != group)
+    if not puzzle.fits(proposed, others) { blamed = others }
+  }
+
+  expect tree.clash_with(proposed) == blamed
+  for group in blamed {
+    expect puzzle.fits(proposed, blamed.filter(other => other != group))
+  }
+}
+
+test "giving up makes room in a larger tree, and nothing given up can come back" (seed: Int) {
+  var rng = random.new(seed)
+  puzzle = Puzzle.new(edit rng)
+  var tree = puzzle.tree()
+  proposed = rng.sample(puzzle.items, each(2, 3, 6))
+
+  given_up = tree.to_give_up_for(proposed)
+  for group in given_up { tree.remove_group(group.number) }
+  tree.add_group(proposed)
+  for group in given_up { expect tree.add_group(group.members) fails :conflict }
 }

@@ -1,6 +1,7 @@
 // Compares the package with a plain model, which keeps a list of all the orderings that are left.
 
-import pqtree { PqTree, Shape }
+import pqtree { NameInUse, NoSuchGroup, PqTree, Shape, StandingGroup }
+import random
 
 type Ordering = List<Int>
 
@@ -65,8 +66,8 @@ fn orderings_of_row(row: [Shape<Int>]) -> List<Ordering> {
 fn Pair.expect_agreement(self) {
   expect @tree.ordering() == @model[0]
   expect @tree.count() == @model.size
-  expect @tree.orderings().list().sorted() == @model
-  if @tree.shape() is some(shape) { expect orderings_of(shape).sorted() == @model }
+  expect @tree.orderings().list().sorted() == @model.sorted()
+  if @tree.shape() is some(shape) { expect orderings_of(shape).sorted() == @model.sorted() }
 }
 
 fn group_of_bits(bits: Int, item_count: Size) -> List<Int> {
@@ -118,4 +119,110 @@ test "the whole list is the same if the accepted groups come backward" (groups: 
   var backward = PqTree<Int>.new(items)
   for members in reverse accepted { backward.add_group(members.reversed()) }
   expect backward.orderings().list() == forward.orderings().list()
+}
+
+// A second model keeps just the standing groups, and answers by trying every ordering.
+
+type Standing = StandingGroup<Int>
+
+type Ledger { all_orderings: List<Ordering>, standing: List<Standing> = [], last_number: Int = 0 }
+
+fn Ledger.orderings(self, groups: [Standing]) -> List<Ordering> {
+  @all_orderings.filter(ordering => groups.all(group => is_contiguous(ordering, group.members)))
+}
+
+fn Ledger.fits(self, proposed: [Int], groups: [Standing]) -> Bool {
+  @all_orderings.any(ordering => {
+    is_contiguous(ordering, proposed)
+      and groups.all(group => is_contiguous(ordering, group.members))
+  })
+}
+
+// Counting in binary tries the sets by their highest number, then their next highest, and so on.
+fn Ledger.clash_with(self, proposed: [Int]) -> List<Standing> {
+  for bits in 0..1 << @standing.size {
+    chosen = group_of_bits(bits, @standing.size).map(at => @standing[at])
+    if @fits(proposed, chosen) { continue }
+    if chosen.all(out => @fits(proposed, chosen.filter(group => group != out))) { return chosen }
+  }
+
+  []
+}
+
+fn Ledger.to_give_up_for(self, proposed: [Int]) -> List<Standing> {
+  var kept = List<Standing>()
+  for group in @standing {
+    if @fits(proposed, kept + [group]) { kept.push(group) }
+  }
+
+  @standing.filter(group => not kept.has(group))
+}
+
+// Offers the group to both, and expects them to agree.
+fn Ledger.add(edit self, edit tree: PqTree<Int>, name: Text?, group: [Int]) {
+  if name is some(text) and @standing.any(other => other.name == name) {
+    expect tree.add_named_group(text, group) fails NameInUse {}
+  } else if not @fits(group, @standing) {
+    match name {
+      some(text) => { expect tree.add_named_group(text, group) fails :conflict }
+      none => { expect tree.add_group(group) fails :conflict }
+    }
+  } else {
+    @last_number += 1
+    members = @all_orderings[0].filter(item => group.has(item))
+    @standing.push(Standing { number: @last_number, name, members })
+    match name {
+      some(text) => { expect tree.add_named_group(text, group) == @last_number }
+      none => tree.add_group(group)
+    }
+  }
+}
+
+fn Ledger.remove(edit self, edit tree: PqTree<Int>, number: Int) {
+  if @standing.any(group => group.number == number) {
+    tree.remove_group(number)
+  } else {
+    expect tree.remove_group(number) fails NoSuchGroup {}
+  }
+
+  @standing.retain(group => group.number != number)
+}
+
+fn Ledger.remove_named(edit self, edit tree: PqTree<Int>, name: Str) {
+  if @standing.any(group => group.name == name) {
+    tree.remove_named_group(name)
+  } else {
+    expect tree.remove_named_group(name) fails NoSuchGroup {}
+  }
+
+  @standing.retain(group => group.name != name)
+}
+
+test "random adds, removals and questions agree with the model" (seed: Int) {
+  var rng = random.new(seed)
+  var items = List.filled_by(each(1, 3, 4, 5, 6), item => item)
+  rng.shuffle(edit items)
+  var tree = PqTree<Int>.new(items), ledger = Ledger { all_orderings: permutations(items) }
+  for _ in 0..25 {
+    // Pairs make the longest clashes.
+    size = if rng.chance(0.6) { 2 } else { rng.below(6) }
+    group = List.filled_by(size, _ => rng.below(items.size))
+    expect tree.clash_with(group) == ledger.clash_with(group)
+    expect tree.to_give_up_for(group) == ledger.to_give_up_for(group)
+
+    // The model tries every set of the standing groups, so there are at most eight.
+    name = "{rng.below(6)}"
+    if ledger.standing.size < 8 and rng.chance(0.8) {
+      ledger.add(edit tree, if rng.chance(0.5) { name } else { none }, group)
+    } else if rng.chance(0.5) {
+      ledger.remove(edit tree, rng.below(ledger.last_number + 2))
+    } else {
+      ledger.remove_named(edit tree, name)
+    }
+
+    expect tree.groups() == ledger.standing
+    expect tree.count() == ledger.orderings(ledger.standing).size
+  }
+
+  Pair { tree, model: ledger.orderings(ledger.standing) }.expect_agreement()
 }
