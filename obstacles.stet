@@ -2,13 +2,20 @@
 // tree that already keeps the proposed group together.
 
 import ./node { Node }
-import ./replay { narrow, narrow_by_all }
+import ./replay { narrow, narrow_by_all, spans }
 import ./roster { Entry }
 
 // Offers the groups in turn, and returns those that don't fit with the ones kept so far.
 pub fn misfits(base: Node, entries: [Entry], item_count: Size) -> List<Entry> {
+  proved require spans(base, item_count)
+  claim every entry in result {
+    any other in entries { identical(entry, other) }
+  }
+
   var root = base, refused = List<Entry>()
   for entry in entries {
+    invariant spans(root, item_count)
+
     match narrow(root, entry.members, item_count) {
       some(narrowed) => root = narrowed
       none => refused.push(entry)
@@ -24,6 +31,11 @@ pub fn misfits(base: Node, entries: [Entry], item_count: Size) -> List<Entry> {
 // This is Junker's QuickXplain. Each level of halving adds a group only a few times, so even a
 // clash of all the groups takes a few dozen passes over them, and not one pass for each.
 pub fn clash(base: Node, entries: [Entry], item_count: Size) -> List<Entry> {
+  proved require spans(base, item_count)
+  claim every entry in result {
+    any other in entries { identical(entry, other) }
+  }
+
   decreases entries.size
 
   if entries.size <= 1 { return entries }

@@ -14,7 +14,7 @@ import ./rank
 import ./replay
 import ./roster as rosters { Entry, Roster }
 
-part proofs/pqtree, proofs/shape, proofs/sameness
+part proofs/pqtree, proofs/shape, proofs/sameness, proofs/standing
 
 // There's no root if there are no items.
 pub type PqTree<T: Key + Copy + Owned> { items: Set<T>, root: Node?, roster: Roster }
@@ -23,6 +23,9 @@ pub type PqTree<T: Key + Copy + Owned> { items: Set<T>, root: Node?, roster: Ros
     some(root) => is_permutation(items_in(root), range_list(0, @items.size))
     none => @items.size == 0
   }
+  // The tree keeps the standing groups together, and requires nothing else.
+  claim if @root is some(root) { replay.is_tree_of(root, @roster.entries, @items.size) }
+  claim have_members_below(@roster.entries, @items.size)
 
 // The item at this position in the list is equal to an earlier one.
 pub data DuplicateItem { position: Size }
@@ -47,6 +50,8 @@ pub fn PqTree.new(items: [T]) -> PqTree<T> fails DuplicateItem {
       and every ordering: List<T> { result.allows(ordering) == is_permutation(ordering, items) }
   }
 
+  claim if succeeds { result.standing().size == 0 and result.next_number() == 1 }
+
   var distinct = Set<T>()
   for position, item in items {
     invariant distinct.keys() == items[..position]
@@ -54,6 +59,7 @@ pub fn PqTree.new(items: [T]) -> PqTree<T> fails DuplicateItem {
     if not distinct.add(item) { fail DuplicateItem { position } }
   }
 
+  proof orderings_have_no_ties(items, items.size)
   root: Node? = if items.is_empty() { none } else { replay.free_tree(items.size) }
   PqTree { items: distinct, root, roster: Roster.new() }
 }
@@ -95,6 +101,7 @@ pub fn PqTree.add_group(edit self, group: [T]) fails Refusal {
     group.find_where(item => not @item_list().has(item)) == some(position)
   }
 
+  claim if succeeds { @has_added(old self, none, group) }
   claim if fails { identical(self, old self) }
   claim @item_list() == (old self).item_list()
   claim terminates
@@ -114,12 +121,49 @@ NameInUse is Shown {
 // and is compared exactly.
 pub fn PqTree.add_named_group(edit self, name: Str, group: [T]) -> ignorable Int
     fails NameInUse | Refusal {
+  spec is_in_use = any other in (old self).standing() { other.name == name }
+  spec unknown = group.find_where(item => not (old self).item_list().has(item))
+
+  claim (fails NameInUse) == is_in_use
+  claim (fails Refusal.unknown_item(_)) == (not is_in_use and unknown is not none)
+  claim if fails Refusal.unknown_item(position) { unknown == some(position) }
+  claim succeeds == (not is_in_use and unknown is none and (old self).has_room_for(group))
+  claim if succeeds {
+    result == (old self).next_number() and @has_added(old self, name, group)
+  }
+
+  claim if fails { identical(self, old self) }
+  claim terminates
+  claim never panics except ["deep recursion"]
+
   if @roster.has_name(name) { fail NameInUse {} }
   @add(name, group)
 }
 
 fn PqTree.add(edit self, name: Str?, group: [T]) -> Int fails Refusal {
+  proved require if name is some(text) { not @roster.has_name(text) }
+
+  spec unknown = group.find_where(item => not (old self).item_list().has(item))
+
+  claim (fails :unknown_item(_)) == (unknown is not none)
+  claim if fails :unknown_item(position) { unknown == some(position) }
+  claim if fails :conflict { not (old self).has_room_for(group) }
+  claim if fails { identical(self, old self) }
+  claim if succeeds {
+    result == (old self).next_number() and @has_added(old self, name, group)
+  }
+
+  claim if succeeds {
+    every ordering: List<T> {
+      @allows(ordering) == ((old self).allows(ordering) and is_contiguous(group, ordering))
+    }
+  }
+
+  claim if succeeds { (old self).has_room_for(group) } by { allows_an_ordering(self) }
+
   members = @members_of(group)
+  proof contiguous_by_number(@items, group, members)
+  proof members_are_listed(@items, group, members)
   if @root is some(root) {
     narrowed = replay.narrow(root, members, @items.size) else fail :conflict
     @root = narrowed
@@ -130,8 +174,18 @@ fn PqTree.add(edit self, name: Str?, group: [T]) -> Int fails Refusal {
 
 // Returns the numbers of the group's items.
 fn PqTree.members_of(self, group: [T]) -> BitSet fails Refusal {
+  spec unknown = group.find_where(item => not @item_list().has(item))
+
+  claim succeeds == (unknown is none) and not (fails :conflict)
+  claim if fails :unknown_item(position) { unknown == some(position) }
+  claim if succeeds {
+    stands_for(result, group, @items) and is_below(result, @items.size)
+  }
+
   var members = BitSet.new()
   for position, item in group {
+    invariant stands_for(members, group[..position], @items) and is_below(members, @items.size)
+
     number = @items.position(item) else fail :unknown_item(position)
     members.add(number)
   }
@@ -144,14 +198,38 @@ fn PqTree.members_of(self, group: [T]) -> BitSet fails Refusal {
 pub data StandingGroup<T: Owned> { number: Int, name: Text?, members: List<T> }
 
 // Lists the standing groups by rising number.
-pub fn PqTree.groups(self) -> List<StandingGroup<T>> { @list(@roster.entries) }
+pub fn PqTree.groups(self) -> List<StandingGroup<T>> {
+  claim result == @standing() and rise_in_number(result)
+  claim every group in result { 1 <= group.number < @next_number() }
+  claim every group in result {
+    every item in group.members { @item_list().has(item) }
+  }
+
+  claim every j in 0..result.size {
+    every i in 0..j { result[i].name is none or result[i].name != result[j].name }
+  }
+
+  claim terminates
+  claim never panics
+
+  @list(@roster.entries)
+}
 
 fn PqTree.list(self, entries: [Entry]) -> List<StandingGroup<T>> {
-  entries.map(entry => StandingGroup {
-    number: entry.number,
-    name: entry.name,
-    members: entry.members.list().map(number => @item_at(number)),
-  })
+  proved require have_members_below(entries, @items.size)
+  claim result == listing_of(entries, @items)
+
+  entries.map(entry => @group_of(entry))
+}
+
+fn PqTree.group_of(self, entry: Entry) -> StandingGroup<T> {
+  proved require is_below(entry.members, @items.size)
+  claim result == listed(entry, @items)
+
+  numbers = entry.members.list()
+  members: List<T> = numbers.map(number => @item_at(number))
+  proof sorted_members(numbers, entry.members, @items.size)
+  StandingGroup { number: entry.number, name: entry.name, members }
 }
 
 // No standing group has this number or name.
@@ -164,12 +242,28 @@ NoSuchGroup is Shown {
 // Removes the standing group that has this number, and frees its name. The others keep their
 // numbers. It takes about as long as adding them all again.
 pub fn PqTree.remove_group(edit self, number: Int) fails NoSuchGroup {
+  claim match (old self).standing().find_where(group => group.number == number) {
+    some(found) => succeeds and @has_removed(old self, found)
+    none => fails and identical(self, old self)
+  }
+
+  claim terminates
+  claim never panics except ["deep recursion"]
+
   at = @roster.entries.find_where(entry => entry.number == number) else fail NoSuchGroup {}
   @remove_at(at)
 }
 
 // Like `remove_group`, for the standing group that has this name.
 pub fn PqTree.remove_named_group(edit self, name: Str) fails NoSuchGroup {
+  claim match (old self).standing().find_where(group => group.name == name) {
+    some(found) => succeeds and @has_removed(old self, found)
+    none => fails and identical(self, old self)
+  }
+
+  claim terminates
+  claim never panics except ["deep recursion"]
+
   at = @roster.entries.find_where(entry => entry.name == name) else fail NoSuchGroup {}
   @remove_at(at)
 }
@@ -177,7 +271,9 @@ pub fn PqTree.remove_named_group(edit self, name: Str) fails NoSuchGroup {
 // A tree doesn't record which group caused which branch, so it's built again from those that stay.
 fn PqTree.remove_at(edit self, at: Size) {
   require at < @roster.entries.size
+  claim @has_removed(old self, at)
 
+  proof if @root is some(root) { replay.fits_a_layout(root, @items.size) }
   @roster.remove_at(at)
   if @items.is_empty() { return }
   rebuilt = replay.narrow_by_all(replay.free_tree(@items.size), @roster.entries, @items.size)
@@ -388,6 +484,51 @@ fn is_plain(c: Char) -> Bool {
 
 pub spec fn PqTree.item_list(self) -> [T] { @items.keys() }
 
+// What `groups()` returns.
+pub spec fn PqTree.standing(self) -> [StandingGroup<T>] { listing_of(@roster.entries, @items) }
+
+pub spec fn PqTree.next_number(self) -> Int { @roster.next_number() }
+
+// This group now stands under the next number, and the others are as they were.
+pub spec fn PqTree.has_added(self, before: PqTree<T>, name: Str?, group: [T]) -> Bool {
+  @item_list() == before.item_list()
+    and @next_number() == before.next_number() + 1
+    and @standing().last() is some(added)
+    and @standing() == before.standing() + [added]
+    and added.number == before.next_number()
+    and added.name == name
+    and added.members == @item_list().filter(item => group.has(item))
+}
+
+// The group at this position in the listing is gone, and the others are as they were.
+pub spec fn PqTree.has_removed(self, before: PqTree<T>, at: Int) -> Bool {
+  @item_list() == before.item_list()
+    and @next_number() == before.next_number()
+    and 0 <= at < before.standing().size
+    and @standing() == before.standing().without(at)
+}
+
+pub spec fn rise_in_number<T: Owned>(groups: [StandingGroup<T>]) -> Bool {
+  every j in 0..groups.size {
+    every i in 0..j { groups[i].number < groups[j].number }
+  }
+}
+
+// Some ordering that the tree allows keeps this group together.
+pub spec fn PqTree.has_room_for(self, group: [T]) -> Bool {
+  any ordering: List<T> { @allows(ordering) and is_contiguous(group, ordering) }
+}
+
+// The ordering has each item once, and keeps each of these groups together.
+pub spec fn satisfies<T: Equal + Owned>(
+  ordering: [T],
+  items: [T],
+  groups: [StandingGroup<T>],
+) -> Bool {
+  is_permutation(ordering, items)
+    and every group in groups { is_contiguous(group.members, ordering) }
+}
+
 // Whether the tree stands for this ordering.
 pub spec fn PqTree.allows(self, ordering: [T]) -> Bool {
   is_permutation(ordering, @item_list())
@@ -501,4 +642,24 @@ spec fn items_named<T: Exact>(numbers: [Int], items: [T]) -> [T] {
 
 spec fn layout_of<T: Equal + Exact>(ordering: [T], items: [T]) -> Layout {
   Layout { places: items.map(item => ordering.find(item) else 0) }
+}
+
+spec fn listing_of<T: Key + Copy + Owned>(entries: [Entry], items: Set<T>) -> [StandingGroup<T>] {
+  entries.map(entry => listed(entry, items))
+}
+
+spec fn listed<T: Key + Copy + Owned>(entry: Entry, items: Set<T>) -> StandingGroup<T> {
+  StandingGroup {
+    number: entry.number,
+    name: entry.name,
+    members: members_in(entry.members, items),
+  }
+}
+
+spec fn members_in<T: Key + Copy + Owned>(members: BitSet, items: Set<T>) -> [T] {
+  opaque
+
+  claim result.size <= items.size and every item in result { items.keys().has(item) }
+
+  items_named(range_list(0, items.size).filter(number => members.has(number)), items.keys())
 }

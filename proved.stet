@@ -1,7 +1,7 @@
 // Rules about several calls, in a user's terms, which don't depend on how a tree works inside.
 // This file has no "pub module" line, so the package's users can't import it.
 
-import ./pqtree { PqTree, Shape, is_contiguous }
+import ./pqtree { PqTree, Shape, StandingGroup, is_contiguous }
 
 pub type Group = List<Text>
 
@@ -170,6 +170,33 @@ pub proof fn same_groups_give_the_same_list(a: History, b: History, items: [Text
   pqtree.orderings_determine_tree(a.tree, b.tree)
 }
 
+// Whatever was added to a tree and removed from it, a new tree accepts all its standing groups, and
+// then has the same shape, count and list.
+pub fn rebuild(tree: PqTree<Text>, items: [Text]) -> PqTree<Text> {
+  proved require items == tree.item_list()
+  claim succeeds and result.shape() == tree.shape() and result.exact_count() == tree.exact_count()
+  claim succeeds and every index: Int { result.ordering_at(index) == tree.ordering_at(index) }
+
+  groups = tree.groups()
+  proof {
+    pqtree.allows_what_stands(tree)
+    pqtree.allows_an_ordering(tree)
+  }
+
+  var fresh = PqTree<Text>.new(items)
+  for at, group in groups {
+    invariant fresh.item_list() == items
+    invariant every ordering: List<Text> {
+      fresh.allows(ordering) == pqtree.satisfies(ordering, items, groups[..at])
+    }
+
+    fresh.add_group(group.members)
+  }
+
+  proof pqtree.orderings_determine_tree(fresh, tree)
+  fresh
+}
+
 // Generic code is proved only for the types that it's called with, and a user's items may be
 // records. So what follows makes every call that has a claim, for each kind of item that README.md
 // names.
@@ -189,8 +216,11 @@ fn ask<T: Key + Copy + Owned>(items: [T], group: [T]) -> Answers<T> {
   var tree = PqTree<T>.new(items)
   tree.add_group(group)
 
-  // This step is here only so that the lemma is proved for T.
-  proof pqtree.orderings_determine_tree(tree, tree)
+  // These steps are here only so that the lemmas are proved for T.
+  proof {
+    pqtree.orderings_determine_tree(tree, tree)
+    pqtree.allows_what_stands(tree)
+  }
 
   var orderings = tree.orderings()
   count: Int? = some(tree.count()) catch _ { none }
@@ -200,3 +230,26 @@ fn ask<T: Key + Copy + Owned>(items: [T], group: [T]) -> Answers<T> {
 pub fn ask_of_ints(items: [Int], group: [Int]) -> Answers<Int> { ask(items, group) }
 pub fn ask_of_texts(items: [Text], group: [Text]) -> Answers<Text> { ask(items, group) }
 pub fn ask_of_books(items: [Book], group: [Book]) -> Answers<Book> { ask(items, group) }
+
+// Adding a group and removing it again, by its number or its name, leaves the listing as it was.
+fn try_out<T: Key + Copy + Owned>(edit tree: PqTree<T>, name: Str, group: [T]) -> Bool {
+  claim if succeeds { result }
+  claim never fails pqtree.NoSuchGroup
+
+  before = tree.groups()
+  number = tree.add_named_group(name, group)
+  tree.remove_group(number)
+  tree.add_named_group(name, group)
+  tree.remove_named_group(name)
+  tree.groups() == before
+}
+
+pub fn try_out_ints(edit tree: PqTree<Int>, group: [Int]) -> Bool { try_out(edit tree, "", group) }
+
+pub fn try_out_texts(edit tree: PqTree<Text>, group: [Text]) -> Bool {
+  try_out(edit tree, "", group)
+}
+
+pub fn try_out_books(edit tree: PqTree<Book>, group: [Book]) -> Bool {
+  try_out(edit tree, "", group)
+}

@@ -1,32 +1,106 @@
 // Builds trees from groups in the form that a roster keeps.
 
 import bitset { BitSet }
+import ./layout as layouts { Layout, same_items }
+import ./meaning { fits, is_pile, items_in, items_of }
 import ./node { Node, join }
 import ./reduce { reduce }
 import ./roster { Entry }
 
+part proofs/replay
+
 // Returns the tree that allows any order.
 pub fn free_tree(item_count: Size) -> Node {
   require item_count > 0
+  claim spans(result, item_count)
+  claim every layout: Layout { fits(result, layout) == has_no_ties(layout, item_count) }
 
-  join(:any_order, List.filled_by(item_count, number => Node.item(number)))
+  leaves = List.filled_by(item_count, number => Node.item(number))
+  proof leaves_allow_anything(leaves, item_count)
+  join(:any_order, leaves)
 }
 
 // Returns the tree that also keeps these members together, or none if it can't.
 pub fn narrow(root: Node, members: BitSet, item_count: Size) -> Node? {
-  reduce(root, List.filled_by(item_count, number => members.has(number)))
+  proved require spans(root, item_count)
+  claim if result is some(narrowed) { spans(narrowed, item_count) }
+  claim every layout: Layout {
+    (result is some(narrowed) and fits(narrowed, layout))
+      == (fits(root, layout) and keeps(layout, members, item_count))
+  }
+
+  flags = List.filled_by(item_count, number => members.has(number))
+  proof flags_stand_for_members(items_in(root), flags, members, item_count)
+  reduce(root, flags)
 }
 
 // Returns the tree that also keeps each of these groups together, or none if it can't.
 pub fn narrow_by_all(root: Node, entries: [Entry], item_count: Size) -> Node? {
+  proved require spans(root, item_count)
+  claim if result is some(narrowed) { spans(narrowed, item_count) }
+  claim every layout: Layout {
+    (result is some(narrowed) and fits(narrowed, layout))
+      == (fits(root, layout) and keeps_all(layout, entries, item_count))
+  }
+
   var narrowed = root
-  for entry in entries { narrowed = try narrow(narrowed, entry.members, item_count) }
+  for at, entry in entries {
+    invariant spans(narrowed, item_count)
+    invariant every layout: Layout {
+      fits(narrowed, layout)
+        == (fits(root, layout) and keeps_all(layout, entries[..at], item_count))
+    }
+
+    narrowed = try narrow(narrowed, entry.members, item_count)
+  }
+
   narrowed
 }
 
 // Returns the tree that keeps just this group together.
 pub fn tree_of_one(members: BitSet, item_count: Size) -> Node {
   require item_count > 0
+  claim spans(result, item_count)
+  claim every layout: Layout {
+    fits(result, layout) == (has_no_ties(layout, item_count) and keeps(layout, members, item_count))
+  }
 
+  proof one_group_fits(members, item_count)
   narrow(free_tree(item_count), members, item_count) else panic("a group by itself always fits")
+}
+
+// The claims above are written in terms of these definitions.
+
+// The leaves have each item's number once.
+pub spec fn spans(root: Node, item_count: Size) -> Bool {
+  is_permutation(items_in(root), range_list(0, item_count))
+}
+
+pub spec fn has_no_ties(layout: Layout, item_count: Size) -> Bool {
+  opaque
+
+  every j in 0..item_count {
+    every i in 0..j { layout.place(i) != layout.place(j) }
+  }
+}
+
+pub spec fn keeps(layout: Layout, members: BitSet, item_count: Size) -> Bool {
+  opaque
+
+  numbers = range_list(0, item_count)
+  layout.keeps_together(numbers, numbers.map(number => members.has(number)))
+}
+
+pub spec fn keeps_all(layout: Layout, entries: [Entry], item_count: Size) -> Bool {
+  every entry in entries { keeps(layout, entry.members, item_count) }
+}
+
+// The tree allows just the layouts that keep each of these groups together.
+pub spec fn is_tree_of(root: Node, entries: [Entry], item_count: Size) -> Bool {
+  opaque
+
+  every layout: Layout {
+    fits(root, layout)
+      == (has_no_ties(layout, item_count) and keeps_all(layout, entries, item_count))
+  }
 }

@@ -9,15 +9,31 @@ pub data Entry { number: Int, name: Text?, members: Frozen<BitSet> }
 // `retired` has the numbers of the groups that were removed. A counter would be smaller, but could
 // overflow, and importers rest their own claims on the one that adding a group never panics.
 pub type Roster { pub readonly entries: List<Entry>, names: Set<Text>, retired: List<Int> }
+  claim are_rising(@entries)
+  claim every entry in @entries { 1 <= entry.number <= @entries.size + @retired.size }
+  claim every name: Text {
+    @names.has(name) == any entry in @entries { entry.name == name }
+  }
+  claim every j in 0..@entries.size {
+    every i in 0..j {
+      @entries[i].name is none or @entries[i].name != @entries[j].name
+    }
+  }
 
 pub fn Roster.new() -> Roster { Roster { entries: [], names: Set(), retired: [] } }
 
 pub fn Roster.next_number(self) -> Int { @entries.size + @retired.size + 1 }
 
-pub fn Roster.has_name(self, name: Str) -> Bool { @names.has(name) }
+pub fn Roster.has_name(self, name: Str) -> Bool {
+  claim result == any entry in @entries { entry.name == name }
+
+  @names.has(name)
+}
 
 // Returns the new group's number.
 pub fn Roster.add(edit self, name: Str?, take members: BitSet) -> Int {
+  proved require if name is some(text) { not @has_name(text) }
+
   number = @next_number()
   if name is some(text) { @names.add(text) }
   @entries.push(Entry { number, name, members: Frozen.of(members) })
@@ -30,4 +46,10 @@ pub fn Roster.remove_at(edit self, at: Size) {
   entry = @entries.remove(at)
   if entry.name is some(name) { @names.swap_remove(name) }
   @retired.push(entry.number)
+}
+
+pub spec fn are_rising(entries: [Entry]) -> Bool {
+  every j in 0..entries.size {
+    every i in 0..j { entries[i].number < entries[j].number }
+  }
 }

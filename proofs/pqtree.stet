@@ -23,20 +23,6 @@ proof fn layout_finds_items<T: Equal + Exact>(ordering: [T], items: [T]) {
   claim is_layout_of(layout_of(ordering, items), ordering, items)
 }
 
-proof fn leaves_allow_anything<T: Key + Copy>(items: [T], leaves: [Node]) {
-  require items.all_distinct(item => item), leaves.size == items.size
-  require every number in 0..leaves.size {
-    items_in(leaves[number]) == [number] and leaves[number] is :item(_)
-  }
-
-  claim items_of(leaves) == range_list(0, items.size)
-  claim every ordering: List<T> {
-    if is_permutation(ordering, items) { is_pile(leaves, layout_of(ordering, items)) }
-  } by {
-    layout_finds_items(ordering, items)
-  }
-}
-
 proof fn contiguous_in_layout<T: Equal + Exact>(
   items: [T],
   group: [T],
@@ -46,25 +32,6 @@ proof fn contiguous_in_layout<T: Equal + Exact>(
 ) {
   require marks(flags, group, items), is_layout_of(layout, ordering, items)
   claim layout.keeps_together(range_list(0, items.size), flags) == is_contiguous(group, ordering)
-}
-
-proof fn contiguous_by_number<T: Key + Copy>(
-  items: [T],
-  numbers: [Int],
-  group: [T],
-  flags: [Bool],
-) {
-  require items.all_distinct(item => item),
-    is_permutation(numbers, range_list(0, items.size)),
-    marks(flags, group, items)
-  claim every ordering: List<T> {
-    if is_permutation(ordering, items) {
-      layout_of(ordering, items).keeps_together(numbers, flags) == is_contiguous(group, ordering)
-    }
-  } by {
-    layout_finds_items(ordering, items)
-    contiguous_in_layout(items, group, flags, ordering, layout_of(ordering, items))
-  }
 }
 
 // If n places ascend from at least 0 to less than n, there's no room for a gap.

@@ -1,4 +1,5 @@
-// Why the items and the allowed orderings determine a tree, and so everything that it returns.
+// Why the items and the allowed orderings determine a tree, and so its shape, its count and its
+// list.
 
 part of pqtree
 
@@ -30,11 +31,13 @@ proof fn flipped_layout<T: Equal + Exact>(ordering: [T], items: [T], low: Int, h
   layouts.same_places(layout_of(flipped, items), base.flipped(low, high))
 }
 
-// Two trees of the same list of items that allow the same orderings are the same in every way.
+// Two trees of the same list of items that allow the same orderings differ only in their groups.
 pub proof fn orderings_determine_tree<T: Key + Copy + Owned>(a: PqTree<T>, b: PqTree<T>) {
   require a.item_list() == b.item_list()
   require every ordering: List<T> { a.allows(ordering) == b.allows(ordering) }
-  claim identical(a, b)
+  claim identical(a.items, b.items) and identical(a.root, b.root)
+  claim a.shape() == b.shape() and a.exact_count() == b.exact_count()
+  claim every index: Int { a.ordering_at(index) == b.ordering_at(index) }
 
   maps_go_by_entries()
   items = a.item_list()

@@ -1,0 +1,54 @@
+// Facts about trees that have every item.
+
+part of replay
+
+proof fn leaves_allow_anything(leaves: [Node], item_count: Size) {
+  require leaves.size == item_count
+  require every number in 0..leaves.size {
+    items_in(leaves[number]) == [number] and leaves[number] is :item(_)
+  }
+
+  claim items_of(leaves) == range_list(0, item_count)
+  claim every layout: Layout { is_pile(leaves, layout) == has_no_ties(layout, item_count) }
+}
+
+pub proof fn flags_stand_for_members(
+  numbers: [Int],
+  flags: [Bool],
+  members: BitSet,
+  item_count: Size,
+) {
+  require is_permutation(numbers, range_list(0, item_count)), flags.size == item_count
+  require every number in 0..flags.size { flags[number] == members.has(number) }
+  claim every layout: Layout {
+    layout.keeps_together(numbers, flags) == keeps(layout, members, item_count)
+  } by {
+    prove flags == range_list(0, item_count).map(number => members.has(number))
+    same_items(layout, numbers, range_list(0, item_count), [], flags, true)
+  }
+}
+
+// The members can all go first.
+proof fn one_group_fits(members: BitSet, item_count: Size) {
+  claim any layout: Layout {
+    has_no_ties(layout, item_count) and keeps(layout, members, item_count)
+  }
+
+  places = range_list(0, item_count)
+    .map(number => if members.has(number) { number } else { number + item_count })
+  layout = Layout { places }
+  prove every number in 0..item_count { layout.place(number) == places[number] }
+  prove has_no_ties(layout, item_count) and keeps(layout, members, item_count)
+}
+
+// A tree allows the order in which it's stored.
+pub proof fn fits_a_layout(root: Node, item_count: Size) {
+  require spans(root, item_count)
+  claim any layout: Layout { fits(root, layout) }
+
+  numbers = items_in(root)
+  layout = Layout { places: range_list(0, item_count).map(number => numbers.find(number) else 0) }
+  prove numbers.all_distinct(number => number)
+  prove every at in 0..numbers.size { layout.place(numbers[at]) == at }
+  meaning.stored_order_fits(root, layout)
+}

@@ -1,0 +1,121 @@
+// Connects the groups that a user sees to the roster's sets of numbers.
+
+part of pqtree
+
+// The set has the numbers of just those items that are in the group.
+spec fn stands_for<T: Key + Copy + Owned>(members: BitSet, group: [T], items: Set<T>) -> Bool {
+  every number in 0..items.size { members.has(number) == group.has(items.keys()[number]) }
+}
+
+spec fn is_below(members: BitSet, end: Int) -> Bool {
+  every number: Int {
+    if members.has(number) { 0 <= number < end }
+  }
+}
+
+spec fn have_members_below(entries: [Entry], end: Int) -> Bool {
+  opaque
+
+  every entry in entries { is_below(entry.members, end) }
+}
+
+proof fn orderings_have_no_ties<T: Key + Copy>(items: [T], item_count: Size) {
+  require items.all_distinct(item => item), items.size == item_count
+  claim every ordering: List<T> {
+    if is_permutation(ordering, items) {
+      replay.has_no_ties(layout_of(ordering, items), item_count)
+    }
+  } by {
+    layout_finds_items(ordering, items)
+  }
+}
+
+proof fn contiguous_by_number<T: Key + Copy + Owned>(items: Set<T>, group: [T], members: BitSet) {
+  require stands_for(members, group, items)
+  claim every ordering: List<T> {
+    if is_permutation(ordering, items.keys()) {
+      replay.keeps(layout_of(ordering, items.keys()), members, items.size)
+        == is_contiguous(group, ordering)
+    }
+  } by {
+    numbers = range_list(0, items.size)
+    flags = numbers.map(number => members.has(number))
+    replay.flags_stand_for_members(numbers, flags, members, items.size)
+    layout_finds_items(ordering, items.keys())
+    contiguous_in_layout(items.keys(), group, flags, ordering, layout_of(ordering, items.keys()))
+  }
+}
+
+proof fn members_are_listed<T: Key + Copy + Owned>(items: Set<T>, group: [T], members: BitSet) {
+  require stands_for(members, group, items)
+  claim members_in(members, items) == items.keys().filter(item => group.has(item))
+
+  first_members_are_listed(items, group, members, items.size)
+}
+
+proof fn first_members_are_listed<T: Key + Copy + Owned>(
+  items: Set<T>,
+  group: [T],
+  members: BitSet,
+  end: Size,
+) {
+  require stands_for(members, group, items), end <= items.size
+  decreases end
+  claim items_named(range_list(0, end).filter(number => members.has(number)), items.keys())
+    == items.keys()[..end].filter(item => group.has(item))
+
+  if end > 0 {
+    first_members_are_listed(items, group, members, end - 1)
+    prove range_list(0, end) == range_list(0, end - 1) + [end - 1]
+    prove items.keys()[..end] == items.keys()[..end - 1] + [items.keys()[end - 1]]
+  }
+}
+
+proof fn sorted_members(numbers: [Int], members: BitSet, end: Size) {
+  require is_below(members, end), every at in 1..numbers.size { numbers[at - 1] < numbers[at] }
+  require every number in numbers { 0 <= number < end and members.has(number) }
+  require every number in 0..end {
+    if members.has(number) { numbers.has(number) }
+  }
+
+  claim numbers == range_list(0, end).filter(number => members.has(number))
+
+  chosen = range_list(0, end).filter(number => members.has(number))
+  prove every number in numbers { chosen.has(number) } by {
+    prove range_list(0, end)[number] == number
+  }
+
+  prove every number in chosen { numbers.has(number) }
+  same_members_sorted(numbers, chosen, (a, b) => a < b)
+}
+
+// Whatever was added and removed, a tree allows just the orderings that keep its groups together.
+pub proof fn allows_what_stands<T: Key + Copy + Owned>(tree: PqTree<T>) {
+  claim every ordering: List<T> {
+    tree.allows(ordering) == satisfies(ordering, tree.item_list(), tree.standing())
+  }
+
+  orderings_have_no_ties(tree.item_list(), tree.items.size)
+  satisfied_by_number(tree.items, tree.roster.entries)
+}
+
+proof fn satisfied_by_number<T: Key + Copy + Owned>(items: Set<T>, entries: [Entry]) {
+  claim every ordering: List<T> {
+    if is_permutation(ordering, items.keys()) {
+      satisfies(ordering, items.keys(), listing_of(entries, items))
+        == replay.keeps_all(layout_of(ordering, items.keys()), entries, items.size)
+    }
+  } by {
+    prove every entry in entries {
+      replay.keeps(layout_of(ordering, items.keys()), entry.members, items.size)
+        == is_contiguous(listed(entry, items).members, ordering)
+    } by {
+      members_stand_for_themselves(items, entry.members)
+      contiguous_by_number(items, members_in(entry.members, items), entry.members)
+    }
+  }
+}
+
+proof fn members_stand_for_themselves<T: Key + Copy + Owned>(items: Set<T>, members: BitSet) {
+  claim stands_for(members, members_in(members, items), items)
+}
