@@ -14,7 +14,7 @@ import ./rank
 import ./replay
 import ./roster as rosters { Entry, Roster }
 
-part proofs/pqtree, proofs/shape, proofs/sameness, proofs/standing
+part proofs/pqtree, proofs/shape, proofs/sameness, proofs/standing, proofs/asking
 
 // There's no root if there are no items.
 pub type PqTree<T: Key + Copy + Owned> { items: Set<T>, root: Node?, roster: Roster }
@@ -286,21 +286,93 @@ fn PqTree.remove_at(edit self, at: Size) {
 // such clashes, it's the one whose highest number is lowest, then its next highest, and so on. The
 // list is empty if the group fits, and the only failure is `:unknown_item`.
 pub fn PqTree.clash_with(self, group: [T]) -> List<StandingGroup<T>> fails Refusal {
+  spec unknown = group.find_where(item => not @item_list().has(item))
+
+  claim succeeds == (unknown is none)
+  claim if fails { fails :unknown_item(position) and unknown == some(position) }
+  claim if succeeds { @lists(result) and result.is_empty() == @has_room_for(group) }
+
+  // The clash is real, and needs each of its groups.
+  claim if succeeds {
+    result.is_empty() or not fits_with(group, result, @item_list())
+  }
+
+  claim if succeeds {
+    every blamed in result {
+      fits_with(group, result.filter(other => other.number != blamed.number), @item_list())
+    }
+  }
+
+  // None of them could be traded for groups with lower numbers.
+  claim if succeeds {
+    every blamed in result {
+      fits_with(
+        group,
+        below(@standing(), blamed.number) + above(result, blamed.number),
+        @item_list(),
+      )
+    }
+  }
+
+  claim terminates
+  claim never panics except ["deep recursion"]
+
   base = @base_if_refused(group) else return []
-  @list(obstacles.clash(base, @roster.entries, @items.size))
+  entries = obstacles.clash(base, @roster.entries, @items.size)
+  proof clash_by_number(self, group, base, entries)
+  @list(entries)
 }
 
 // Returns the standing groups to remove so that this one is accepted, by rising number. Older
 // groups take priority: each is kept if it fits with this group and with those kept before it. The
 // list is empty if the group fits already, and the only failure is `:unknown_item`.
 pub fn PqTree.to_give_up_for(self, group: [T]) -> List<StandingGroup<T>> fails Refusal {
+  spec unknown = group.find_where(item => not @item_list().has(item))
+
+  claim succeeds == (unknown is none)
+  claim if fails { fails :unknown_item(position) and unknown == some(position) }
+  claim if succeeds { @lists(result) and result.is_empty() == @has_room_for(group) }
+
+  // The groups that are kept all fit, and none of the rest fits with those kept before it.
+  claim if succeeds {
+    fits_with(group, apart_from(@standing(), result), @item_list())
+  }
+
+  claim if succeeds {
+    every lost in result {
+      not fits_with(
+        group,
+        below(apart_from(@standing(), result), lost.number) + [lost],
+        @item_list(),
+      )
+    }
+  }
+
+  claim terminates
+  claim never panics except ["deep recursion"]
+
+  proof allows_what_stands(self)
   base = @base_if_refused(group) else return []
-  @list(obstacles.misfits(base, @roster.entries, @items.size))
+  entries = obstacles.misfits(base, @roster.entries, @items.size)
+  proof misfits_by_number(self, group, base, entries)
+  @list(entries)
 }
 
 // Returns the tree that keeps just this group together, or none if the group would be accepted.
 fn PqTree.base_if_refused(self, group: [T]) -> Node? fails Refusal {
+  spec unknown = group.find_where(item => not @item_list().has(item))
+
+  claim succeeds == (unknown is none)
+  claim if fails { fails :unknown_item(position) and unknown == some(position) }
+  claim if succeeds { (result is none) == @has_room_for(group) }
+  claim if succeeds and result is some(base) {
+    is_base_for(base, group, @items)
+      and replay.spans(base, @items.size)
+      and not obstacles.can_keep(base, @roster.entries, @items.size)
+  }
+
   members = @members_of(group)
+  proof room_by_number(self, group, members)
   if replay.narrow(try @root, members, @items.size) is not none { return none }
   replay.tree_of_one(members, @items.size)
 }
@@ -527,6 +599,37 @@ pub spec fn satisfies<T: Equal + Owned>(
 ) -> Bool {
   is_permutation(ordering, items)
     and every group in groups { is_contiguous(group.members, ordering) }
+}
+
+// Some ordering keeps the proposed group together along with these.
+pub spec fn fits_with<T: Equal + Owned>(
+  proposed: [T],
+  groups: [StandingGroup<T>],
+  items: [T],
+) -> Bool {
+  any ordering: List<T> {
+    satisfies(ordering, items, groups) and is_contiguous(proposed, ordering)
+  }
+}
+
+// These are some of the standing groups, in the listing's form and order.
+pub spec fn PqTree.lists(self, groups: [StandingGroup<T>]) -> Bool {
+  rise_in_number(groups) and every group in groups { @standing().has(group) }
+}
+
+pub spec fn below<T: Owned>(groups: [StandingGroup<T>], number: Int) -> [StandingGroup<T>] {
+  groups.filter(group => group.number < number)
+}
+
+pub spec fn above<T: Owned>(groups: [StandingGroup<T>], number: Int) -> [StandingGroup<T>] {
+  groups.filter(group => group.number > number)
+}
+
+pub spec fn apart_from<T: Owned>(
+  groups: [StandingGroup<T>],
+  chosen: [StandingGroup<T>],
+) -> [StandingGroup<T>] {
+  groups.filter(group => not chosen.any(other => other.number == group.number))
 }
 
 // Whether the tree stands for this ordering.

@@ -24,6 +24,12 @@ pub fn free_tree(item_count: Size) -> Node {
 pub fn narrow(root: Node, members: BitSet, item_count: Size) -> Node? {
   proved require spans(root, item_count)
   claim if result is some(narrowed) { spans(narrowed, item_count) }
+  claim if result is some(narrowed) {
+    any layout: Layout { fits(narrowed, layout) }
+  } by {
+    if result is some(narrowed) { fits_a_layout(narrowed, item_count) }
+  }
+
   claim every layout: Layout {
     (result is some(narrowed) and fits(narrowed, layout))
       == (fits(root, layout) and keeps(layout, members, item_count))

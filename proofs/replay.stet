@@ -52,3 +52,44 @@ pub proof fn fits_a_layout(root: Node, item_count: Size) {
   prove every at in 0..numbers.size { layout.place(numbers[at]) == at }
   meaning.stored_order_fits(root, layout)
 }
+
+// The items' numbers, from left to right.
+pub spec fn by_place(layout: Layout, item_count: Size) -> [Int] {
+  decreases item_count
+
+  if item_count == 0 { return [] }
+  last = item_count - 1
+  others = by_place(layout, last)
+  at = others.find_where(number => layout.place(number) > layout.place(last)) else others.size
+  others[..at] + [last] + others[at..]
+}
+
+pub proof fn sorted_places_ascend(layout: Layout, item_count: Size) {
+  require has_no_ties(layout, item_count)
+  decreases item_count
+  claim is_permutation(by_place(layout, item_count), range_list(0, item_count))
+  claim layout.is_ascending(by_place(layout, item_count))
+
+  if item_count > 0 {
+    last = item_count - 1
+    sorted_places_ascend(layout, last)
+    others = by_place(layout, last)
+    at = others.find_where(number => layout.place(number) > layout.place(last)) else others.size
+    prove range_list(0, item_count) == range_list(0, last) + [last]
+    prove others == others[..at] + others[at..]
+    prove every number in others { 0 <= number < last }
+    prove every number in others { layout.place(number) != layout.place(last) }
+  }
+}
+
+pub proof fn only_the_order_matters(a: Layout, b: Layout, numbers: [Int], item_count: Size) {
+  require is_permutation(numbers, range_list(0, item_count))
+  require a.is_ascending(numbers), b.is_ascending(numbers)
+  claim every members: BitSet {
+    keeps(a, members, item_count) == keeps(b, members, item_count)
+  } by {
+    flags = range_list(0, item_count).map(number => members.has(number))
+    flags_stand_for_members(numbers, flags, members, item_count)
+    prove a.keeps_together(numbers, flags) == b.keeps_together(numbers, flags)
+  }
+}
