@@ -557,7 +557,11 @@ fn is_plain(c: Char) -> Bool {
 pub spec fn PqTree.item_list(self) -> [T] { @items.keys() }
 
 // What `groups()` returns.
-pub spec fn PqTree.standing(self) -> [StandingGroup<T>] { listing_of(@roster.entries, @items) }
+pub spec fn PqTree.standing(self) -> [StandingGroup<T>] {
+  claim rise_in_number(result)
+
+  listing_of(@roster.entries, @items)
+}
 
 pub spec fn PqTree.next_number(self) -> Int { @roster.next_number() }
 

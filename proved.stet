@@ -1,7 +1,9 @@
 // Rules about several calls, in a user's terms, which don't depend on how a tree works inside.
 // This file has no "pub module" line, so the package's users can't import it.
 
-import ./pqtree { PqTree, Shape, StandingGroup, is_contiguous }
+import ./pqtree { PqTree, Shape, StandingGroup, above, apart_from, below, fits_with, is_contiguous }
+
+part proofs/proved
 
 pub type Group = List<Text>
 
@@ -197,6 +199,32 @@ pub fn rebuild(tree: PqTree<Text>, items: [Text]) -> PqTree<Text> {
   fresh
 }
 
+// Take any other standing groups that don't fit with the proposed one. The highest number on which
+// they differ from the clash is theirs, so no clash has lower numbers than the one that's given.
+pub proof fn no_clash_is_lower(
+  tree: PqTree<Text>,
+  group: Group,
+  clash: List<StandingGroup<Text>>,
+  rival: List<StandingGroup<Text>>,
+  blamed: StandingGroup<Text>,
+) {
+  require tree.clash_with(group) returns found and found == clash, clash.has(blamed)
+  require tree.lists(rival), not fits_with(group, rival, tree.item_list())
+  require above(rival, blamed.number) == above(clash, blamed.number)
+  claim rival.has(blamed)
+
+  if not rival.has(blamed) {
+    spared = below(tree.standing(), blamed.number) + above(clash, blamed.number)
+    prove every one in rival { one.number != blamed.number }
+    prove every one in rival { spared.has(one) } by {
+      prove if one.number < blamed.number { below(tree.standing(), blamed.number).has(one) }
+      prove if one.number > blamed.number { above(rival, blamed.number).has(one) }
+    }
+
+    pqtree.fewer_groups_fit(group, rival, spared, tree.item_list())
+  }
+}
+
 // Generic code is proved only for the types that it's called with, and a user's items may be
 // records. So what follows makes every call that has a claim, for each kind of item that README.md
 // names.
@@ -244,12 +272,46 @@ fn try_out<T: Key + Copy + Owned>(edit tree: PqTree<T>, name: Str, group: [T]) -
   tree.groups() == before
 }
 
-pub fn try_out_ints(edit tree: PqTree<Int>, group: [Int]) -> Bool { try_out(edit tree, "", group) }
+// If I remove what I'm told to give up, my group is accepted, and none of the removed ones could
+// then be added back.
+fn make_room<T: Key + Copy + Owned>(edit tree: PqTree<T>, group: [T]) -> List<StandingGroup<T>> {
+  claim succeeds == every item in group { (old tree).item_list().has(item) }
+  claim if succeeds {
+    every lost in result { not tree.has_room_for(lost.members) }
+  }
 
-pub fn try_out_texts(edit tree: PqTree<Text>, group: [Text]) -> Bool {
-  try_out(edit tree, "", group)
+  spec items = tree.item_list()
+  spec standing = tree.standing()
+  given_up = tree.to_give_up_for(group)
+  for at, lost in given_up {
+    invariant tree.item_list() == items and tree.standing() == apart_from(standing, given_up[..at])
+
+    proof one_more_is_gone(standing, given_up, at)
+    tree.remove_group(lost.number)
+  }
+
+  prove given_up[..given_up.size] == given_up
+  proof pqtree.allows_what_stands(tree)
+  prove every lost in given_up { not fits_with(group, tree.standing() + [lost], items) } by {
+    pqtree.fewer_groups_fit(
+      group,
+      below(tree.standing(), lost.number) + [lost],
+      tree.standing() + [lost],
+      items,
+    )
+  }
+
+  prove tree.has_room_for(group)
+  tree.add_group(group)
+  given_up
 }
 
-pub fn try_out_books(edit tree: PqTree<Book>, group: [Book]) -> Bool {
-  try_out(edit tree, "", group)
+fn revise<T: Key + Copy + Owned>(edit tree: PqTree<T>, group: [T]) {
+  _ = tree.clash_with(group)
+  _ = make_room(edit tree, group)
+  _ = try_out(edit tree, "trial", group)
 }
+
+pub fn revise_ints(edit tree: PqTree<Int>, group: [Int]) { revise(edit tree, group) }
+pub fn revise_texts(edit tree: PqTree<Text>, group: [Text]) { revise(edit tree, group) }
+pub fn revise_books(edit tree: PqTree<Book>, group: [Book]) { revise(edit tree, group) }

@@ -145,6 +145,16 @@ proof fn listing_leaves_out_the_same<T: Key + Copy + Owned>(
   }
 }
 
+pub proof fn fewer_groups_fit<T: Equal + Owned>(
+  group: [T],
+  fewer: [StandingGroup<T>],
+  more: [StandingGroup<T>],
+  items: [T],
+) {
+  require every one in fewer { more.has(one) }
+  claim if fits_with(group, more, items) { fits_with(group, fewer, items) }
+}
+
 proof fn the_others_fit<T: Equal + Owned>(
   group: [T],
   clash: [StandingGroup<T>],
