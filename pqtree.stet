@@ -60,8 +60,7 @@ pub fn PqTree.new(items: [T]) -> PqTree<T> fails DuplicateItem {
   }
 
   proof orderings_have_no_ties(items, items.size)
-  root: Node? = if items.is_empty() { none } else { replay.free_tree(items.size) }
-  PqTree { items: distinct, root, roster: Roster.new() }
+  PqTree { items: distinct, root: replay.free_tree(items.size), roster: Roster.new() }
 }
 
 // Why a group wasn't added. `conflict` means that no ordering keeps it together along with the
@@ -141,8 +140,6 @@ pub fn PqTree.add_named_group(edit self, name: Str, group: [T]) -> ignorable Int
 }
 
 fn PqTree.add(edit self, name: Str?, group: [T]) -> Int fails Refusal {
-  proved require if name is some(text) { not @roster.has_name(text) }
-
   spec unknown = group.find_where(item => not (old self).item_list().has(item))
 
   claim (fails :unknown_item(_)) == (unknown is not none)
@@ -163,9 +160,36 @@ fn PqTree.add(edit self, name: Str?, group: [T]) -> Int fails Refusal {
 
   members = @members_of(group)
   proof contiguous_by_number(@items, group, members)
-  proof members_are_listed(@items, group, members)
+  spec offered = members
+  number = @admit(name, members) else fail :conflict
+  proof entry_is_listed(self, old self, name, group, offered)
+  number
+}
+
+// Returns the new group's number, or none if it doesn't fit.
+//
+// An importer's release proves again, for its own type of item, the claims of whatever changes a
+// field. So keep these ones few, and about the items' numbers alone.
+fn PqTree.admit(edit self, name: Str?, take members: BitSet) -> Int? {
+  proved require is_below(members, @items.size)
+  claim identical(@items, old @items) and (@root is none) == (old @root is none)
+  claim match result {
+    some(number) =>
+      number == (old @roster).next_number() and @roster.has_added(old @roster, name, old members)
+    none => identical(self, old self)
+  }
+
+  claim every layout: Layout {
+    (result is not none and @permits(layout))
+      == if old @root is some(root) {
+        fits(root, layout) and replay.keeps(layout, old members, @items.size)
+      } else {
+        true
+      }
+  }
+
   if @root is some(root) {
-    narrowed = replay.narrow(root, members, @items.size) else fail :conflict
+    narrowed = try replay.narrow(root, members, @items.size)
     @root = narrowed
   }
 
@@ -275,8 +299,8 @@ fn PqTree.remove_at(edit self, at: Size) {
 
   proof if @root is some(root) { replay.fits_a_layout(root, @items.size) }
   @roster.remove_at(at)
-  if @items.is_empty() { return }
-  rebuilt = replay.narrow_by_all(replay.free_tree(@items.size), @roster.entries, @items.size)
+  free = replay.free_tree(@items.size) else return
+  rebuilt = replay.narrow_by_all(free, @roster.entries, @items.size)
     else panic("groups that fit together still do without one")
   @root = rebuilt
 }
@@ -373,6 +397,7 @@ fn PqTree.base_if_refused(self, group: [T]) -> Node? fails Refusal {
 
   members = @members_of(group)
   proof room_by_number(self, group, members)
+  proof if @root is some(root) { meaning.has_an_item(root) }
   if replay.narrow(try @root, members, @items.size) is not none { return none }
   replay.tree_of_one(members, @items.size)
 }
@@ -734,6 +759,10 @@ pub spec fn is_no_later<T: Equal + Exact>(a: [T], b: [T], items: [T]) -> Bool {
       items.find(a[at]) is some(i) and items.find(b[at]) is some(j) and i <= j
     }
   }
+}
+
+spec fn PqTree.permits(self, layout: Layout) -> Bool {
+  if @root is some(root) { fits(root, layout) }
 }
 
 // The leaves, from left to right.

@@ -9,12 +9,15 @@ import ./roster { Entry }
 
 part proofs/replay
 
-// Returns the tree that allows any order.
-pub fn free_tree(item_count: Size) -> Node {
-  require item_count > 0
-  claim spans(result, item_count)
-  claim every layout: Layout { fits(result, layout) == has_no_ties(layout, item_count) }
+// Returns the tree that allows any order, or none if there are no items.
+pub fn free_tree(item_count: Size) -> Node? {
+  claim (result is none) == (item_count == 0)
+  claim if result is some(root) {
+    spans(root, item_count)
+      and every layout: Layout { fits(root, layout) == has_no_ties(layout, item_count) }
+  }
 
+  if item_count == 0 { return none }
   leaves = List.filled_by(item_count, number => Node.item(number))
   proof leaves_allow_anything(leaves, item_count)
   join(:any_order, leaves)
@@ -63,16 +66,15 @@ pub fn narrow_by_all(root: Node, entries: [Entry], item_count: Size) -> Node? {
   narrowed
 }
 
-// Returns the tree that keeps just this group together.
-pub fn tree_of_one(members: BitSet, item_count: Size) -> Node {
-  require item_count > 0
-  claim spans(result, item_count)
-  claim every layout: Layout {
-    fits(result, layout) == (has_no_ties(layout, item_count) and keeps(layout, members, item_count))
+// Returns the tree that keeps just this group together, or none if there are no items.
+pub fn tree_of_one(members: BitSet, item_count: Size) -> Node? {
+  claim (result is none) == (item_count == 0)
+  claim if result is some(root) {
+    spans(root, item_count) and keeps_only(root, members, item_count)
   }
 
   proof one_group_fits(members, item_count)
-  narrow(free_tree(item_count), members, item_count) else panic("a group by itself always fits")
+  narrow(try free_tree(item_count), members, item_count)
 }
 
 // The claims above are written in terms of these definitions.
@@ -99,6 +101,12 @@ pub spec fn keeps(layout: Layout, members: BitSet, item_count: Size) -> Bool {
 
 pub spec fn keeps_all(layout: Layout, entries: [Entry], item_count: Size) -> Bool {
   every entry in entries { keeps(layout, entry.members, item_count) }
+}
+
+pub spec fn keeps_only(base: Node, members: BitSet, item_count: Size) -> Bool {
+  every layout: Layout {
+    fits(base, layout) == (has_no_ties(layout, item_count) and keeps(layout, members, item_count))
+  }
 }
 
 // The tree allows just the layouts that keep each of these groups together.

@@ -32,10 +32,12 @@ pub fn Roster.has_name(self, name: Str) -> Bool {
 
 // Returns the new group's number.
 pub fn Roster.add(edit self, name: Str?, take members: BitSet) -> Int {
-  proved require if name is some(text) { not @has_name(text) }
+  claim result == (old self).next_number() and @has_added(old self, name, old members)
 
   number = @next_number()
-  if name is some(text) { @names.add(text) }
+
+  // The claims rule out this panic. A `proved require` would give every importer more to prove.
+  if name is some(text) and not @names.add(text) { panic("a name in use has been refused") }
   @entries.push(Entry { number, name, members: Frozen.of(members) })
   number
 }
@@ -46,6 +48,15 @@ pub fn Roster.remove_at(edit self, at: Size) {
   entry = @entries.remove(at)
   if entry.name is some(name) { @names.swap_remove(name) }
   @retired.push(entry.number)
+}
+
+pub spec fn Roster.has_added(self, before: Roster, name: Str?, members: BitSet) -> Bool {
+  @next_number() == before.next_number() + 1
+    and @entries.last() is some(added)
+    and identical(@entries, before.entries + [added])
+    and added.number == before.next_number()
+    and added.name == name
+    and identical(added.members.value, members)
 }
 
 pub spec fn are_rising(entries: [Entry]) -> Bool {

@@ -31,14 +31,7 @@ spec fn is_base_for<T: Key + Copy + Owned>(base: Node, group: [T], items: Set<T>
   opaque
 
   items.size > 0 and any members: BitSet {
-    stands_for(members, group, items) and keeps_only(base, members, items.size)
-  }
-}
-
-spec fn keeps_only(base: Node, members: BitSet, item_count: Size) -> Bool {
-  every layout: Layout {
-    fits(base, layout)
-      == (replay.has_no_ties(layout, item_count) and replay.keeps(layout, members, item_count))
+    stands_for(members, group, items) and replay.keeps_only(base, members, items.size)
   }
 }
 
@@ -85,7 +78,7 @@ proof fn fits_by_number<T: Key + Copy + Owned>(
   claim agree
 
   prove every members: BitSet {
-    if stands_for(members, group, items) and keeps_only(base, members, items.size) { agree }
+    if stands_for(members, group, items) and replay.keeps_only(base, members, items.size) { agree }
   } by {
     fits_by_members(items, group, members, entries)
   }

@@ -46,6 +46,20 @@ proof fn contiguous_by_number<T: Key + Copy + Owned>(items: Set<T>, group: [T], 
   }
 }
 
+proof fn entry_is_listed<T: Key + Copy + Owned>(
+  tree: PqTree<T>,
+  before: PqTree<T>,
+  name: Str?,
+  group: [T],
+  members: BitSet,
+) {
+  require identical(tree.items, before.items), stands_for(members, group, tree.items)
+  require tree.roster.has_added(before.roster, name, members)
+  claim tree.has_added(before, name, group)
+
+  members_are_listed(tree.items, group, members)
+}
+
 proof fn members_are_listed<T: Key + Copy + Owned>(items: Set<T>, group: [T], members: BitSet) {
   require stands_for(members, group, items)
   claim members_in(members, items) == items.keys().filter(item => group.has(item))

@@ -1,0 +1,52 @@
+#!/bin/sh
+# Like importers.sh, for the calls on standing groups. Together they'd take over a minute.
+set -e
+package=$PWD
+project=$(mktemp -d)
+trap 'rm -rf "$project"' EXIT
+cd "$project"
+stet new . tool empty
+stet add "$package" local/pqtree
+
+# Releases the program on standard input, with no proofs left over from the one before.
+release() {
+  cat > src/main.stet
+  rm -rf proofs
+  stet release || { cat src/main.stet; exit 1; }
+}
+
+# Each call can be released, with each kind of item.
+for call in '_ = tree.groups()' '_ = tree.clash_with(items)' '_ = tree.to_give_up_for(items)' \
+  'tree.remove_group(1)' 'tree.remove_named_group("x")'; do
+  release <<END
+import local/pqtree { PqTree }
+
+data Seat { row: Text, number: Int }
+
+fn ask<T: Key + Copy + Owned>(items: [T]) -> Int {
+  var tree = PqTree<T>.new(items)
+  tree.add_named_group("x", items)
+  $call
+  tree.count()
+}
+
+fn main() { _ = ask([1, 2]) + ask(['a', 'b']) + ask([Seat { row: "A", number: 1 }]) }
+END
+done
+
+# A program may rely on add_group returning nothing, and on Refusal having just these cases.
+release <<END
+import local/pqtree { PqTree, Refusal }
+
+fn add(edit tree: PqTree<Int>, group: [Int]) fails Refusal { tree.add_group(group) }
+
+fn main() {
+  var tree = PqTree<Int>.new([1, 2])
+  add(edit tree, [3]) catch refusal {
+    match refusal {
+      :conflict => Console.print("conflict")
+      :unknown_item(position) => Console.print("unknown at {position}")
+    }
+  }
+}
+END
