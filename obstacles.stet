@@ -16,7 +16,6 @@ pub fn misfits(base: Node, entries: [Entry], item_count: Size) -> List<Entry> {
 
   var root = base, refused = List<Entry>()
   for at, entry in entries {
-    invariant spans(root, item_count)
     invariant if are_rising(entries) { has_offered(root, refused, base, entries[..at], item_count) }
 
     match narrow(root, entry.members, item_count) {
@@ -52,7 +51,6 @@ pub fn clash(base: Node, entries: [Entry], item_count: Size) -> List<Entry> {
 
   older = entries[..entries.size / 2]
   newer = entries[entries.size / 2..]
-  prove identical(entries, older + newer)
   proof if is_stuck { older_ones_may_clash(base, older, newer, item_count) }
   with_older = narrow_by_all(base, older, item_count) else return clash(base, older, item_count)
 

@@ -397,7 +397,6 @@ fn PqTree.base_if_refused(self, group: [T]) -> Node? fails Refusal {
 
   members = @members_of(group)
   proof room_by_number(self, group, members)
-  proof if @root is some(root) { meaning.has_an_item(root) }
   if replay.narrow(try @root, members, @items.size) is not none { return none }
   replay.tree_of_one(members, @items.size)
 }

@@ -187,7 +187,6 @@ pub fn rebuild(tree: PqTree<Text>, items: [Text]) -> PqTree<Text> {
 
   var fresh = PqTree<Text>.new(items)
   for at, group in groups {
-    invariant fresh.item_list() == items
     invariant every ordering: List<Text> {
       fresh.allows(ordering) == pqtree.satisfies(ordering, items, groups[..at])
     }
@@ -215,9 +214,10 @@ pub proof fn no_clash_is_lower(
 
   if not rival.has(blamed) {
     spared = below(tree.standing(), blamed.number) + above(clash, blamed.number)
-    prove every one in rival { one.number != blamed.number }
     prove every one in rival { spared.has(one) } by {
       prove if one.number < blamed.number { below(tree.standing(), blamed.number).has(one) }
+
+      // Above the blamed group, the rival is the same as the clash.
       prove if one.number > blamed.number { above(rival, blamed.number).has(one) }
     }
 
@@ -290,7 +290,6 @@ fn make_room<T: Key + Copy + Owned>(edit tree: PqTree<T>, group: [T]) -> List<St
     tree.remove_group(lost.number)
   }
 
-  prove given_up[..given_up.size] == given_up
   proof pqtree.allows_what_stands(tree)
   prove every lost in given_up { not fits_with(group, tree.standing() + [lost], items) } by {
     pqtree.fewer_groups_fit(

@@ -54,7 +54,6 @@ pub fn narrow_by_all(root: Node, entries: [Entry], item_count: Size) -> Node? {
 
   var narrowed = root
   for at, entry in entries {
-    invariant spans(narrowed, item_count)
     invariant every layout: Layout {
       fits(narrowed, layout)
         == (fits(root, layout) and keeps_all(layout, entries[..at], item_count))

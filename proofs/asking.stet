@@ -58,10 +58,7 @@ proof fn fits_by_members<T: Key + Copy + Owned>(
       fits_with(group, listing_of(entries, items), items.keys())
     }
   } by {
-    ordering = ordering_for(layout, items)
     ordering_keeps_the_same(layout, items)
-    prove satisfies(ordering, items.keys(), listing_of(entries, items))
-      and is_contiguous(group, ordering)
   }
 }
 
@@ -96,16 +93,10 @@ proof fn room_by_number<T: Key + Copy + Owned>(tree: PqTree<T>, group: [T], memb
     }
 
   allows_what_stands(tree)
-  allows_an_ordering(tree)
   if tree.root is some(root) {
     meaning.has_an_item(root)
     fits_by_members(tree.items, group, members, tree.roster.entries)
   }
-}
-
-proof fn selection_is_listed<T: Key + Copy + Owned>(tree: PqTree<T>, chosen: [Entry]) {
-  require obstacles.is_selection(chosen, tree.roster.entries)
-  claim tree.lists(listing_of(chosen, tree.items)) and have_members_below(chosen, tree.items.size)
 }
 
 proof fn listing_keeps_numbers<T: Key + Copy + Owned>(
@@ -163,20 +154,6 @@ proof fn the_others_fit<T: Equal + Owned>(
     if satisfies(ordering, items, below(standing, number) + above(clash, number)) {
       satisfies(ordering, items, clash.filter(other => other.number != number))
     }
-  } by {
-    prove satisfies(ordering, items, below(standing, number))
-      and satisfies(ordering, items, above(clash, number))
-    prove every one in standing {
-      if one.number < number { is_contiguous(one.members, ordering) }
-    }
-
-    prove every one in clash {
-      if one.number > number { is_contiguous(one.members, ordering) }
-    }
-
-    prove every one in clash {
-      if one.number != number { is_contiguous(one.members, ordering) }
-    }
   }
 }
 
@@ -208,8 +185,10 @@ proof fn clash_by_number<T: Key + Copy + Owned>(
     the_others_fit(group, clash, tree.standing(), number, tree.item_list())
   }
 
-  selection_is_listed(tree, entries)
+  // The proposed group fits by itself, so the clash isn't empty.
   replay.fits_a_layout(base, tree.items.size)
+
+  // No layout keeps the clash together, so no ordering does.
   fits_by_number(tree.items, group, base, entries)
 }
 
@@ -232,7 +211,6 @@ proof fn misfits_by_number<T: Key + Copy + Owned>(
   }
 
   staying = obstacles.apart_from(tree.roster.entries, entries)
-  selection_is_listed(tree, entries)
   listing_leaves_out_the_same(tree.items, tree.roster.entries, entries)
   fits_by_number(tree.items, group, base, staying)
   prove every entry in entries {
@@ -241,6 +219,5 @@ proof fn misfits_by_number<T: Key + Copy + Owned>(
     tried = obstacles.below(staying, entry.number) + [entry]
     listing_keeps_numbers(tree.items, staying, entry.number)
     prove listing_of(tried, tree.items) == below(kept, entry.number) + [listed(entry, tree.items)]
-    fits_by_number(tree.items, group, base, tried)
   }
 }

@@ -35,16 +35,6 @@ proof fn one_is_kept(
   require at < entries.size, narrows(narrowed, root, [entries[at]], item_count)
   claim if are_rising(entries) and has_offered(root, refused, base, entries[..at], item_count) {
     has_offered(narrowed, refused, base, entries[..at + 1], item_count)
-  } by {
-    kept = apart_from(entries[..at], refused)
-    prove every entry in refused { entry.number < entries[at].number }
-    prove identical(entries[..at + 1], entries[..at] + [entries[at]])
-    prove identical(apart_from(entries[..at + 1], refused), kept + [entries[at]])
-    prove every entry in refused {
-      identical(below(kept + [entries[at]], entry.number), below(kept, entry.number))
-    }
-
-    prove narrows(narrowed, base, kept + [entries[at]], item_count)
   }
 }
 
@@ -72,8 +62,6 @@ proof fn one_is_refused(
   } by {
     kept = apart_from(entries[..at], refused)
     last = entries[at]
-    prove every entry in refused { entry.number < last.number }
-    prove identical(entries[..at + 1], entries[..at] + [last])
     a_later_one_is_ignored(entries[..at], refused, last)
     prove identical(apart_from(entries[..at + 1], refused + [last]), kept)
     prove identical(below(kept, last.number), kept)
@@ -93,11 +81,6 @@ proof fn older_ones_may_clash(base: Node, older: [Entry], newer: [Entry], item_c
   claim every blamed: List<Entry> {
     if is_first_clash(blamed, base, older, item_count) {
       is_first_clash(blamed, base, older + newer, item_count)
-    }
-  } by {
-    older_ones_are_below(older, newer)
-    prove every entry in blamed {
-      identical(below(older + newer, entry.number), below(older, entry.number))
     }
   }
 }

@@ -22,9 +22,7 @@ proof fn one_more_is_gone<T: Equal + Owned>(
     prove standing == older + [lost] + newer and given_up[..at + 1] == gone + [lost]
     another_number_is_ignored(older, gone, lost)
     another_number_is_ignored(newer, gone, lost)
-    prove apart_from([lost], gone) == [lost] and apart_from([lost], gone + [lost]).size == 0
     prove left == apart_from(older, gone) + [lost] + apart_from(newer, gone)
-    prove apart_from(standing, gone + [lost]) == apart_from(older, gone) + apart_from(newer, gone)
     prove left.find_where(group => group.number == lost.number) is some(found)
       and found == apart_from(older, gone).size
   }

@@ -24,7 +24,6 @@ pub proof fn flags_stand_for_members(
     layout.keeps_together(numbers, flags) == keeps(layout, members, item_count)
   } by {
     prove flags == range_list(0, item_count).map(number => members.has(number))
-    same_items(layout, numbers, range_list(0, item_count), [], flags, true)
   }
 }
 
@@ -49,7 +48,6 @@ pub proof fn fits_a_layout(root: Node, item_count: Size) {
   numbers = items_in(root)
   layout = Layout { places: range_list(0, item_count).map(number => numbers.find(number) else 0) }
   prove numbers.all_distinct(number => number)
-  prove every at in 0..numbers.size { layout.place(numbers[at]) == at }
   meaning.stored_order_fits(root, layout)
 }
 

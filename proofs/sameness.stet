@@ -49,7 +49,6 @@ pub proof fn orderings_determine_tree<T: Key + Copy + Owned>(a: PqTree<T>, b: Pq
     stored_orders_agree(a, b)
     stored_ordering_is_allowed(a)
     layout_finds_items(stored, items)
-    prove base.lays_out(items_in(ours))
     prove every high in 0..items.size {
       every low in 0..high + 1 {
         fits(ours, base.flipped(low, high)) == fits(theirs, base.flipped(low, high))
@@ -60,11 +59,8 @@ pub proof fn orderings_determine_tree<T: Key + Copy + Owned>(a: PqTree<T>, b: Pq
       allow_alike(a, b, flipped)
     }
 
-    meaning.ends_bound_items(ours, base)
     meaning.flips_determine_tree(ours, theirs, base)
   }
-
-  prove identical(a.root, b.root)
 }
 
 proof fn allow_alike<T: Key + Copy + Owned>(a: PqTree<T>, b: PqTree<T>, one: [T]) {

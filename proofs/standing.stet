@@ -25,8 +25,6 @@ proof fn orderings_have_no_ties<T: Key + Copy>(items: [T], item_count: Size) {
     if is_permutation(ordering, items) {
       replay.has_no_ties(layout_of(ordering, items), item_count)
     }
-  } by {
-    layout_finds_items(ordering, items)
   }
 }
 
@@ -40,7 +38,6 @@ proof fn contiguous_by_number<T: Key + Copy + Owned>(items: Set<T>, group: [T], 
   } by {
     numbers = range_list(0, items.size)
     flags = numbers.map(number => members.has(number))
-    replay.flags_stand_for_members(numbers, flags, members, items.size)
     layout_finds_items(ordering, items.keys())
     contiguous_in_layout(items.keys(), group, flags, ordering, layout_of(ordering, items.keys()))
   }
@@ -78,11 +75,7 @@ proof fn first_members_are_listed<T: Key + Copy + Owned>(
   claim items_named(range_list(0, end).filter(number => members.has(number)), items.keys())
     == items.keys()[..end].filter(item => group.has(item))
 
-  if end > 0 {
-    first_members_are_listed(items, group, members, end - 1)
-    prove range_list(0, end) == range_list(0, end - 1) + [end - 1]
-    prove items.keys()[..end] == items.keys()[..end - 1] + [items.keys()[end - 1]]
-  }
+  if end > 0 { first_members_are_listed(items, group, members, end - 1) }
 }
 
 proof fn sorted_members(numbers: [Int], members: BitSet, end: Size) {
@@ -99,7 +92,6 @@ proof fn sorted_members(numbers: [Int], members: BitSet, end: Size) {
     prove range_list(0, end)[number] == number
   }
 
-  prove every number in chosen { numbers.has(number) }
   same_members_sorted(numbers, chosen, (a, b) => a < b)
 }
 
