@@ -1,5 +1,5 @@
 # pqtree
-Finds the orders in which your items can go when some groups of them have to stay side by side, such as a table's columns under their headings, or a book's chapters. Groups may overlap. You add them one at a time, and the package keeps a PQ-tree that stands for every ordering that's left, however many there are.
+Finds the orders in which your items can go when some groups of them have to stay side by side, such as a table's columns under their headings, or a book's chapters. Groups may overlap. You add them one at a time, and the package keeps a PQ-tree that stands for every ordering that's left, however many there are. If a group doesn't fit, you can ask which others are in its way, and remove them.
 
 Add it to your project with `stet add PATH/TO/THIS/FOLDER local/pqtree`. Your first `stet release` repeats some of the package's proofs, which takes about half a minute.
 
@@ -8,15 +8,25 @@ import local/pqtree { PqTree }
 
 fn main() {
   var tree = PqTree<Text>.new(["name", "price", "weight", "tax"])
-  tree.add_group(["price", "tax"])
+  tree.add_named_group("billing", ["price", "tax"])
   tree.add_group(["name", "price"])
   Console.print(tree.ordering().join(", "))  // name, price, tax, weight
   Console.print("{tree.count()} orderings of {tree.outline()}")  // 4 orderings of ([name price tax] weight)
+  for ordering in tree.orderings() { Console.print(ordering.join(", ")) }
 
   // Price already has two neighbors, so this group is refused, and the tree stays as it was.
-  tree.add_group(["price", "weight"]) catch refusal { Console.print("{refusal}") }
+  freight: List<Text> = ["price", "weight"]
+  tree.add_group(freight) catch refusal { Console.print("{refusal}") }
 
-  for ordering in tree.orderings() { Console.print(ordering.join(", ")) }
+  // This says why: 1 billing [price, tax], and then 2 (no name) [name, price].
+  for group in tree.clash_with(freight) {
+    Console.print("{group.number} {group.name else "(no name)"} [{group.members.join(", ")}]")
+  }
+
+  // Older groups take priority, so this removes group 2.
+  for group in tree.to_give_up_for(freight) { tree.remove_group(group.number) }
+  number = tree.add_named_group("freight", freight)
+  Console.print("group {number} gives {tree.outline()}")  // group 3 gives (name [weight price tax])
 }
 ```
 demo/main.stet is a longer example. An item can be any value that owns its data and can be copied and put in a Set, such as a Text, an Int or a record of those.
@@ -25,6 +35,11 @@ demo/main.stet is a longer example. An item can be any value that owns its data 
 |-|-|
 | `PqTree<T>.new(items)` | Makes a tree that allows any order. It fails with `DuplicateItem` if two items are equal. |
 | `add_group(group)` | Requires these items to be side by side, in any order. It fails with `:conflict` if they can't be, or with `:unknown_item(position)`. |
+| `add_named_group(name, group)` | Does the same under a name, and returns the group's number. A name is any text, compared exactly. If a standing group has it, this fails with `NameInUse`, ahead of any other refusal. |
+| `groups()` | Lists the standing groups by rising number. Each is a `StandingGroup` with a `number`, an optional `name`, and its `members`, once each and in the order of your list. |
+| `remove_group(number)`, `remove_named_group(name)` | Removes a standing group and frees its name, or fails with `NoSuchGroup`. |
+| `clash_with(group)` | Says why a group doesn't fit. It returns some standing groups that no ordering keeps together along with it, though one would if any of them were left out. Of several such clashes, you get the one whose highest number is lowest, then its next highest, and so on. It needn't be the shortest. |
+| `to_give_up_for(group)` | Says what to remove so that a group fits. Starting with that group, and going by rising number, each standing group is kept if it fits with all those kept so far. It returns the rest, which needn't be the fewest. |
 | `ordering()` | Returns one allowed ordering. It's your own order if that's allowed, and otherwise the first in dictionary order, going by your list. |
 | `count()` | Returns how many orderings are allowed, or fails with `TooLarge` if there are more than 2^63 - 1. |
 | `orderings()` | Iterates over them all, one at a time, even if there are too many to count. |
@@ -32,28 +47,49 @@ demo/main.stet is a longer example. An item can be any value that owns its data 
 | `shape()` | Returns the tree as `:item`, `:any_order` and `:reversible` nodes, or none if there are no items. |
 | `outline()` | Writes the tree for a person to read. What's in `( )` may go in any order, and what's in `[ ]` may only be reversed. An item that isn't one plain word is quoted, as in `(name "unit price")`. |
 
-A group can't be removed. To try one out or to undo it, keep a `copy` of the tree.
+A group *stands* from when it's accepted until it's removed, even if it's empty, repeats another or follows from others. Each gets the next number, from 1, and a tree never reuses or shifts one. A refused group gets no number, and doesn't come back when others are removed.
+
+The two questions change nothing. They answer in the form and order of `groups()`, with an empty list exactly when the group would be accepted, and they fail only with `:unknown_item(position)`. A group may have several clashes, so breaking one isn't always enough.
+
+A `copy` of a tree has the same groups, names and next number, and is independent from then on.
 
 ## Speed
-Adding a group, or making an ordering, takes time roughly in proportion to the number of items in the tree, however small the group is. bench/main.stet adds about as many groups as there are items. That takes 20 to 60 ms in all for 1,000 items, and 2 to 8 s for 10,000.
+Adding a group, or making an ordering, takes time roughly in proportion to the number of items in the tree, however small the group is. bench/main.stet adds about as many groups as there are items. That takes 20 to 70 ms in all for 1,000 items, and 2 to 10 s for 10,000.
+
+A removal builds the tree again, and so do the questions, unless the group fits. bench/editing.stet times them with 1,000 items and 1,000 small groups:
+
+| Call | Costs about as much as | Time |
+|-|-|-|
+| A removal, or `to_give_up_for` | adding all the groups once | 10 to 30 ms |
+| `clash_with`, for a clash of up to ten groups | adding them up to three times | 10 to 70 ms |
+| `clash_with`, for a clash of 999 groups | adding them six times, a factor that grows with the logarithm of their number | 70 to 130 ms |
+
+Each removal pays that again, so removing hundreds of those groups takes seconds.
+
+A standing group takes up to a bit of memory for each item in the tree. A removed one leaves its number behind, which takes 8 bytes.
 
 The calls recurse as deep as the groups are nested. A native program's stack holds 100,000 levels, which it takes billions of group members to build. Built as JavaScript, 2,000 levels fit and 4,000 don't, and a browser may hold fewer.
 
 ## What's proved
-- The tree allows exactly the orderings of your items in which every accepted group is contiguous.
+- After any adds and removals, the tree allows exactly the orderings of your items in which every standing group is contiguous. A new tree of the same items accepts all those groups, and then has the same shape, count and ordering at each index.
 - In any series of groups, one of known items is accepted if some such ordering keeps it together too, and is refused if none does. A refusal leaves the tree unchanged.
+- An accepted group is listed last, with the next number, its name and its members. A removal takes just that group off the list, and leaves the next number alone. It fails only if there's no such group, and then changes nothing.
+- A name is refused exactly when a standing group has it, and no two have the same one.
+- Both questions answer with standing groups, by rising number, and with none exactly when the group would be accepted. They fail only for an unknown item.
+- A clash is real, and needs each of its groups. No other clash has a lower highest number, or ties on that and has a lower next highest, and so on.
+- The groups that aren't given up all fit with yours, and each that is given up doesn't fit with yours and the older ones that are kept. If you remove those, your group is accepted, and none of them could then be added back.
 - `ordering` returns the allowed ordering that's first in dictionary order, going by your list. That's your own order whenever it's allowed.
 - `ordering_at` gives each allowed ordering at just one index, with no gaps, and gives nothing else. `orderings` steps through those indexes from 0, so it starts with `ordering()`.
 - `count` is exactly the number of allowed orderings, and fails only if that doesn't fit in an Int.
 - `shape` stands for exactly the allowed orderings, and its items read from left to right as `ordering()`. An `:any_order` node has at least two children, and a `:reversible` one at least three.
 - The same list of items and the same accepted groups give the same shape, and the same ordering at each index. It doesn't matter in what order the groups came, how often, how their members were listed, or what was refused along the way.
 - `new` fails only for a repeated item. The position in a failure is that of the first repeat, or of the group's first unknown item.
-- `new`, `add_group`, `ordering`, `ordering_at`, `count` and `shape` always end, and don't panic unless the stack or the memory runs out.
+- `new`, the calls that add, list, remove and ask about groups, `ordering`, `ordering_at`, `count` and `shape` always end, and don't panic unless the stack or the memory runs out.
 
-The claims about one call are in pqtree.stet, and proved.stet joins them up over any series of groups.
+The claims about one call are in pqtree.stet, and proved.stet joins them up over several. `allows_what_stands`, in proofs/standing.stet, says what every tree allows.
 
 ### Where the proofs stop
-- Stet proves generic code one type at a time. The claims about one call are proved for Int, Text and a record of a Text and an Int, and so is the rule that the items and the allowed orderings determine the tree. Those about a series of groups are proved for Text. Other types run the same code, with no proof of their own.
+- Stet proves generic code one type at a time. The claims about one call are proved for Int, Text and a record of a Text and an Int, and so are the rules that a tree allows just what its standing groups do, that the items and the allowed orderings determine its shape and list, and that giving up makes room. Those about a series of groups, a new tree of the standing groups, and one clash against another are proved for Text. Other types run the same code, with no proof of their own.
 - An index is an Int, so `ordering_at` and `orderings` can't get past the first 2^63 orderings. If there are more, a random index isn't a fair draw from them all. For that, make the choices yourself from `shape()`.
 - The proof that two lists are the same uses Stet's model of a Set, which leaves out the hash table that no code can see.
 - Nothing is proved about time, memory or the depth of the stack.
@@ -64,10 +100,11 @@ A call panics if it recurses too deep for the stack, and `orderings` would if it
 ## What's only tested
 - The text that `outline` makes from the shape. tests/outline.tests reads it back.
 - The messages of failures.
-- That the time for a call grows in proportion to the items, even if groups are nested 50,000 deep.
-- That a program which imports the package can be released. test/readme.sh and test/importers.sh try that from a new project.
+- That the time to add a group or read the tree grows in proportion to the items, even if groups are nested 50,000 deep.
+- That a removal or a question takes under a second with 1,000 items and 1,000 small groups.
+- That a program which imports the package can be released. test/readme.sh, test/importers.sh and test/importers_standing.sh try that from a new project.
 
-Tests also try the proved rules, in case a claim is worded wrongly. tests/model.tests tries every group on every tree of up to six items, against a plain list of all the orderings. tests/larger.tests tries the first ordering, the shape and the order of the list on random trees of up to 40 items. tests/records.tests has records as items, and test/large.sh runs 10,000 items.
+Tests also try the proved rules, in case a claim is worded wrongly. tests/model.tests tries every group on every tree of up to six items, against a plain list of all the orderings, and random adds, removals and questions against a search of every set of groups. tests/larger.tests tries the first ordering, the shape, the order of the list, removals and the questions on random trees of up to 40 items. tests/records.tests has records as items, and test/large.sh runs 10,000 items.
 
 ## The code
-node.stet is the tree, reduce.stet rewrites it for a group, and rank.stet counts and numbers its orderings. layout.stet and meaning.stet define words for the claims, and proofs/ has the lemmas.
+node.stet is the tree, reduce.stet rewrites it for a group, and rank.stet counts and numbers its orderings. roster.stet keeps the standing groups, replay.stet builds trees from them, and obstacles.stet answers the two questions. layout.stet and meaning.stet define words for the claims, and proofs/ has the lemmas.

@@ -76,8 +76,9 @@ Refusal is Shown {
   }
 }
 
-// Requires a group's items to be side by side from now on. Their order in `group` doesn't matter,
-// and nor does naming one twice. A refusal leaves the tree as it was.
+// Requires a group's items to be side by side until it's removed. It gets the next number, and no
+// name. The order in `group` doesn't matter, and nor does naming an item twice. A refusal leaves
+// the tree as it was.
 pub fn PqTree.add_group(edit self, group: [T]) fails Refusal {
   spec is_known = every item in group { (old self).item_list().has(item) }
 

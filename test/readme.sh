@@ -14,9 +14,12 @@ out/main > printed
 diff - printed <<END
 name, price, tax, weight
 4 orderings of ([name price tax] weight)
-the group can't be kept together along with the earlier groups
 name, price, tax, weight
 weight, name, price, tax
 tax, price, name, weight
 weight, tax, price, name
+the group can't be kept together along with the earlier groups
+1 billing [price, tax]
+2 (no name) [name, price]
+group 3 gives (name [weight price tax])
 END
