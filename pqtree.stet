@@ -300,10 +300,26 @@ fn PqTree.remove_at(edit self, at: Size) {
 
   proof if @root is some(root) { replay.fits_a_layout(root, @items.size) }
   @roster.remove_at(at)
-  free = replay.free_tree(@items.size) else return
-  rebuilt = replay.narrow_by_all(free, @roster.entries, @items.size)
-    else panic("groups that fit together still do without one")
-  @root = rebuilt
+  @root = replay.tree_of_all(@roster.entries, @items.size)
+}
+
+// The tree doesn't have this item.
+pub data NoSuchItem {}
+
+NoSuchItem is Shown {
+  fn text(self) -> Text { "there's no such item" }
+}
+
+// Strikes an item out of the list and out of each standing group. Every group keeps its number and
+// its name, even if it's left empty. It takes about as long as adding them all again.
+//
+// Each ordering is still allowed, without the item. There may be new ones too, since items that
+// were only tied together through this one come apart.
+pub fn PqTree.drop_item(edit self, item: T) fails NoSuchItem {
+  dropped = @items.position(item) else fail NoSuchItem {}
+  @items.retain(other => other != item)
+  @roster.drop_item(dropped)
+  @root = replay.tree_of_all(@roster.entries, @items.size)
 }
 
 // Says why a group doesn't fit. Returns some standing groups, by rising number, that no ordering

@@ -156,6 +156,7 @@ test "the failures say what went wrong" {
   expect "{Refusal.conflict}" == "the group can't be kept together along with the earlier groups"
   expect "{NameInUse {}}" == "a standing group already has that name"
   expect "{NoSuchGroup {}}" == "there's no such group"
+  expect "{NoSuchItem {}}" == "there's no such item"
 }
 
 test "the first unknown item is reported, even if the group would conflict too" {

@@ -76,6 +76,13 @@ pub fn tree_of_one(members: BitSet, item_count: Size) -> Node? {
   narrow(try free_tree(item_count), members, item_count)
 }
 
+// Returns the tree of some groups that are known to fit together, or none if there are no items.
+pub fn tree_of_all(entries: [Entry], item_count: Size) -> Node? {
+  root = narrow_by_all(try free_tree(item_count), entries, item_count)
+    else panic("groups that fit together still do without one of them, or without an item")
+  root
+}
+
 // The claims above are written in terms of these definitions.
 
 // The leaves have each item's number once.

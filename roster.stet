@@ -50,6 +50,22 @@ pub fn Roster.remove_at(edit self, at: Size) {
   @retired.push(entry.number)
 }
 
+// Takes an item out of every group. The items after it move down one, as they do in the user's
+// list.
+pub fn Roster.drop_item(edit self, dropped: Size) {
+  @entries =
+    @entries.map(entry => Entry { ..entry, members: Frozen.of(strike(entry.members, dropped)) })
+}
+
+fn strike(members: BitSet, dropped: Size) -> BitSet {
+  var left = BitSet.new()
+  for number in members.list() {
+    if number < dropped { left.add(number) } else if number > dropped { left.add(number - 1) }
+  }
+
+  left
+}
+
 pub spec fn Roster.has_added(self, before: Roster, name: Str?, members: BitSet) -> Bool {
   @next_number() == before.next_number() + 1
     and @entries.last() is some(added)
