@@ -148,6 +148,25 @@ test "after removals, a larger tree is like a new one of the groups that stay" (
   }
 }
 
+test "after drops, a larger tree is like a new one of the items that stay" (seed: Int) {
+  var rng = random.new(seed)
+  puzzle = Puzzle.new(edit rng)
+  var tree = puzzle.tree()
+  dropped = rng.sample(puzzle.items, 1 + rng.below(puzzle.items.size))
+  for item in dropped { tree.drop_item(item) }
+
+  fresh = Puzzle {
+    items: puzzle.items.filter(item => not dropped.has(item)),
+    groups: puzzle.groups.map(group => group.filter(item => not dropped.has(item))),
+  }.tree()
+
+  expect tree.shape() == fresh.shape() and tree.groups() == fresh.groups()
+  end = fresh.count() catch _ { Int.max_value() }
+  for index in [0, rng.below(end), end - 1, end] {
+    expect tree.ordering_at(index) == fresh.ordering_at(index)
+  }
+}
+
 fn Puzzle.fits(self, proposed: [Int], groups: [StandingGroup<Int>]) -> Bool {
   var tree = Puzzle { ..self, groups: groups.map(group => group.members) }.tree()
   tree.add_group(proposed) catch :conflict { return false }

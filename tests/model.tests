@@ -1,6 +1,6 @@
 // Compares the package with a plain model, which keeps a list of all the orderings that are left.
 
-import pqtree { NameInUse, NoSuchGroup, PqTree, Shape, StandingGroup }
+import pqtree { NameInUse, NoSuchGroup, NoSuchItem, PqTree, Shape, StandingGroup }
 import random
 
 type Ordering = List<Int>
@@ -225,4 +225,49 @@ test "random adds, removals and questions agree with the model" (seed: Int) {
   }
 
   Pair { tree, model: ledger.orderings(ledger.standing) }.expect_agreement()
+}
+
+fn Ledger.drop(edit self, edit tree: PqTree<Int>, item: Int) {
+  items = @all_orderings[0]
+  if items.has(item) {
+    tree.drop_item(item)
+  } else {
+    expect tree.drop_item(item) fails NoSuchItem {}
+  }
+
+  struck = @orderings(@standing).map(ordering => ordering.filter(other => other != item))
+  was_in_a_group = @standing.any(group => group.members.has(item))
+  @all_orderings = permutations(items.filter(other => other != item))
+  for edit group in @standing { group.members.retain(member => member != item) }
+
+  // No ordering is lost, and an item that was in no group frees nothing.
+  allowed = Set.of(tree.orderings().list())
+  expect allowed.has_all(Set.of(struck))
+  if not was_in_a_group { expect allowed == Set.of(struck) }
+}
+
+test "random drops, among adds, removals and questions, agree with the model" (seed: Int) {
+  var rng = random.new(seed)
+  var items = List.filled_by(6, item => item)
+  rng.shuffle(edit items)
+  var tree = PqTree<Int>.new(items), ledger = Ledger { all_orderings: permutations(items) }
+  while not items.is_empty() {
+    for _ in 0..rng.below(4) {
+      group = rng.sample(items, min(2 + rng.below(2), items.size))
+      expect tree.clash_with(group) == ledger.clash_with(group)
+      expect tree.to_give_up_for(group) == ledger.to_give_up_for(group)
+      if ledger.standing.size < 8 and rng.chance(0.9) {
+        ledger.add(edit tree, if rng.chance(0.5) { "{rng.below(6)}" } else { none }, group)
+      } else {
+        ledger.remove(edit tree, rng.below(ledger.last_number + 2))
+      }
+    }
+
+    // This may have been dropped already, or never have been an item.
+    dropped = rng.below(7)
+    ledger.drop(edit tree, dropped)
+    items.retain(item => item != dropped)
+    expect tree.groups() == ledger.standing
+    Pair { tree, model: ledger.orderings(ledger.standing) }.expect_agreement()
+  }
 }

@@ -1,6 +1,6 @@
 // Uses records as items, through the package's public calls.
 
-import pqtree { DuplicateItem, PqTree }
+import pqtree { DuplicateItem, NoSuchItem, PqTree }
 
 data Book { title: Text, volume: Int }
 
@@ -27,6 +27,13 @@ test "records that differ in any field are different items" {
     "[Dune2, Emma2, Emma1, Dune1]",
     "[Emma2, Emma1, Dune1, Dune2]",
   ]
+}
+
+test "a drop takes just the record whose fields are all equal" {
+  var shelf = PqTree<Book>.new([book("Emma", 2), book("Dune", 1), book("Emma", 1)])
+  expect shelf.drop_item(book("Dune", 2)) fails NoSuchItem {}
+  shelf.drop_item(book("Emma", 2))
+  expect shelf.outline() == "(Dune1 Emma1)"
 }
 
 test "records whose fields are all equal are the same item" {
