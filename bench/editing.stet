@@ -1,5 +1,5 @@
-// Times a removal and the two questions on several kinds of tree, and checks their answers. Each
-// has 1,000 items and 1,000 small groups.
+// Times a removal, a drop and the two questions on several kinds of tree, and checks their answers.
+// Each has 1,000 items and 1,000 small groups.
 
 import pqtree { PqTree }
 import random
@@ -48,11 +48,17 @@ fn measure(groups: [[Int]], proposed: [Int], clash_size: Int) {
     given_up = tree.to_give_up_for(proposed).map(group => group.number)
   })
 
+  var smaller = copy tree
+  dropping = timed(() => smaller.drop_item(proposed[0]))
+  if smaller.ordering().size != item_count - 1 or smaller.groups().size != groups.size {
+    panic("the drop didn't take just one item")
+  }
+
   removing = timed(() => tree.remove_group(given_up[0]))
   for number in given_up[1..] { tree.remove_group(number) }
   tree.add_group(proposed)
   Console.print(
-    "add all: {adding} ms, remove: {removing} ms, give up: {choosing} ms, "
+    "add all: {adding} ms, remove: {removing} ms, drop: {dropping} ms, give up: {choosing} ms, "
       + "clash of {clash_size}: {explaining} ms"
   )
 }
