@@ -12,9 +12,9 @@ import ./node { Node }
 import ./obstacles
 import ./rank
 import ./replay
-import ./roster as rosters { Entry, Roster }
+import ./roster as rosters { Entry, Roster, are_struck, is_struck }
 
-part proofs/pqtree, proofs/shape, proofs/sameness, proofs/standing, proofs/asking
+part proofs/pqtree, proofs/shape, proofs/sameness, proofs/standing, proofs/asking, proofs/dropping
 
 // There's no root if there are no items.
 pub type PqTree<T: Key + Copy + Owned> { items: Set<T>, root: Node?, roster: Roster }
@@ -316,9 +316,28 @@ NoSuchItem is Shown {
 // Each ordering is still allowed, without the item. There may be new ones too, since items that
 // were only tied together through this one come apart.
 pub fn PqTree.drop_item(edit self, item: T) fails NoSuchItem {
+  claim succeeds == (old self).item_list().has(item)
+  claim if fails { identical(self, old self) }
+  claim terminates
+  claim never panics except ["deep recursion"]
+
   dropped = @items.position(item) else fail NoSuchItem {}
+  @drop_at(dropped, item)
+}
+
+// Like `admit`, this has few claims because an importer's release proves them again.
+fn PqTree.drop_at(edit self, dropped: Size, item: T) {
+  proved require @items.position(item) == some(dropped)
+  claim @item_list() == (old self).item_list().without(dropped)
+  claim are_struck(@roster.entries, old @roster.entries, dropped)
+    and @next_number() == (old self).next_number()
+
+  proof if @root is some(root) { replay.fits_a_layout(root, @items.size) }
   @items.retain(other => other != item)
+  proof one_key_is_gone(@items, old @items, item, dropped)
   @roster.drop_item(dropped)
+  proof struck_members_are_below(@roster.entries, old @roster.entries, dropped, old @items.size)
+  proof replay.struck_groups_fit(@roster.entries, old @roster.entries, dropped, old @items.size)
   @root = replay.tree_of_all(@roster.entries, @items.size)
 }
 

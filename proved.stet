@@ -309,6 +309,7 @@ fn revise<T: Key + Copy + Owned>(edit tree: PqTree<T>, group: [T]) {
   _ = tree.clash_with(group)
   _ = make_room(edit tree, group)
   _ = try_out(edit tree, "trial", group)
+  for item in group { tree.drop_item(item) }
 }
 
 pub fn revise_ints(edit tree: PqTree<Int>, group: [Int]) { revise(edit tree, group) }

@@ -5,7 +5,7 @@ import ./layout as layouts { Layout, same_items }
 import ./meaning { fits, is_pile, items_in, items_of }
 import ./node { Node, join }
 import ./reduce { reduce }
-import ./roster { Entry }
+import ./roster { Entry, are_struck, former, is_struck }
 
 part proofs/replay
 
@@ -78,6 +78,13 @@ pub fn tree_of_one(members: BitSet, item_count: Size) -> Node? {
 
 // Returns the tree of some groups that are known to fit together, or none if there are no items.
 pub fn tree_of_all(entries: [Entry], item_count: Size) -> Node? {
+  proved require fit_together(entries, item_count)
+  claim never panics except ["deep recursion"]
+  claim (result is none) == (item_count == 0)
+  claim if result is some(root) {
+    spans(root, item_count) and is_tree_of(root, entries, item_count)
+  }
+
   root = narrow_by_all(try free_tree(item_count), entries, item_count)
     else panic("groups that fit together still do without one of them, or without an item")
   root
@@ -107,6 +114,12 @@ pub spec fn keeps(layout: Layout, members: BitSet, item_count: Size) -> Bool {
 
 pub spec fn keeps_all(layout: Layout, entries: [Entry], item_count: Size) -> Bool {
   every entry in entries { keeps(layout, entry.members, item_count) }
+}
+
+pub spec fn fit_together(entries: [Entry], item_count: Size) -> Bool {
+  any layout: Layout {
+    has_no_ties(layout, item_count) and keeps_all(layout, entries, item_count)
+  }
 }
 
 pub spec fn keeps_only(base: Node, members: BitSet, item_count: Size) -> Bool {

@@ -53,13 +53,22 @@ pub fn Roster.remove_at(edit self, at: Size) {
 // Takes an item out of every group. The items after it move down one, as they do in the user's
 // list.
 pub fn Roster.drop_item(edit self, dropped: Size) {
+  claim are_struck(@entries, old @entries, dropped) and @next_number() == (old self).next_number()
+
   @entries =
     @entries.map(entry => Entry { ..entry, members: Frozen.of(strike(entry.members, dropped)) })
 }
 
 fn strike(members: BitSet, dropped: Size) -> BitSet {
+  claim is_struck(result, members, dropped)
+
   var left = BitSet.new()
-  for number in members.list() {
+  numbers = members.list()
+  for at, number in numbers {
+    invariant every kept: Int {
+      left.has(kept) == any done in numbers[..at] { done == former(kept, dropped) }
+    }
+
     if number < dropped { left.add(number) } else if number > dropped { left.add(number - 1) }
   }
 
@@ -78,5 +87,24 @@ pub spec fn Roster.has_added(self, before: Roster, name: Str?, members: BitSet) 
 pub spec fn are_rising(entries: [Entry]) -> Bool {
   every j in 0..entries.size {
     every i in 0..j { entries[i].number < entries[j].number }
+  }
+}
+
+// The number that an item had before another was dropped.
+pub spec fn former(number: Int, dropped: Int) -> Int {
+  if number < dropped { number } else { number + 1 }
+}
+
+pub spec fn is_struck(left: BitSet, members: BitSet, dropped: Int) -> Bool {
+  every number: Int {
+    left.has(number) == (number < Int.max_value() and members.has(former(number, dropped)))
+  }
+}
+
+pub spec fn are_struck(after: [Entry], before: [Entry], dropped: Int) -> Bool {
+  after.size == before.size and every at in 0..after.size {
+    after[at].number == before[at].number
+      and after[at].name == before[at].name
+      and is_struck(after[at].members, before[at].members, dropped)
   }
 }

@@ -51,6 +51,60 @@ pub proof fn fits_a_layout(root: Node, item_count: Size) {
   meaning.stored_order_fits(root, layout)
 }
 
+// Closing the gap that an item leaves splits no group.
+pub proof fn struck_groups_fit(after: [Entry], before: [Entry], dropped: Size, item_count: Size) {
+  require dropped < item_count, are_struck(after, before, dropped), fit_together(before, item_count)
+  claim fit_together(after, item_count - 1)
+
+  prove every layout: Layout {
+    if has_no_ties(layout, item_count) and keeps_all(layout, before, item_count) {
+      fit_together(after, item_count - 1)
+    }
+  } by {
+    places = range_list(0, item_count - 1).map(number => layout.place(former(number, dropped)))
+    closed = Layout { places }
+    prove every number in 0..item_count - 1 {
+      closed.place(number) == layout.place(former(number, dropped))
+    }
+
+    prove has_no_ties(closed, item_count - 1)
+    prove every at in 0..after.size { keeps(closed, after[at].members, item_count - 1) } by {
+      struck_group_is_kept(
+        closed,
+        layout,
+        after[at].members,
+        before[at].members,
+        dropped,
+        item_count,
+      )
+    }
+
+    prove keeps_all(closed, after, item_count - 1)
+  }
+}
+
+proof fn struck_group_is_kept(
+  closed: Layout,
+  layout: Layout,
+  left: BitSet,
+  members: BitSet,
+  dropped: Size,
+  item_count: Size,
+) {
+  require dropped < item_count,
+    is_struck(left, members, dropped),
+    keeps(layout, members, item_count)
+  require every number in 0..item_count - 1 {
+    closed.place(number) == layout.place(former(number, dropped))
+  }
+
+  claim keeps(closed, left, item_count - 1)
+
+  prove every number in 0..item_count - 1 {
+    range_list(0, item_count)[former(number, dropped)] == former(number, dropped)
+  }
+}
+
 // The items' numbers, from left to right.
 pub spec fn by_place(layout: Layout, item_count: Size) -> [Int] {
   decreases item_count
