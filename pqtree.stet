@@ -317,12 +317,21 @@ NoSuchItem is Shown {
 // were only tied together through this one come apart.
 pub fn PqTree.drop_item(edit self, item: T) fails NoSuchItem {
   claim succeeds == (old self).item_list().has(item)
+  claim if succeeds { @has_dropped(old self, item) }
+  claim if succeeds {
+    every ordering: List<T> {
+      if (old self).allows(ordering) { @allows(struck(ordering, item)) }
+    }
+  }
+
   claim if fails { identical(self, old self) }
   claim terminates
   claim never panics except ["deep recursion"]
 
   dropped = @items.position(item) else fail NoSuchItem {}
   @drop_at(dropped, item)
+  proof item_is_struck(self, old self, item, dropped)
+  proof orderings_survive(self, old self, item)
 }
 
 // Like `admit`, this has few claims because an importer's release proves them again.
@@ -642,6 +651,22 @@ pub spec fn PqTree.has_removed(self, before: PqTree<T>, at: Int) -> Bool {
     and @next_number() == before.next_number()
     and 0 <= at < before.standing().size
     and @standing() == before.standing().without(at)
+}
+
+// The item is gone from the list and from each group, and the rest is as it was.
+pub spec fn PqTree.has_dropped(self, before: PqTree<T>, item: T) -> Bool {
+  @item_list() == struck(before.item_list(), item)
+    and @next_number() == before.next_number()
+    and @standing().size == before.standing().size
+    and every at, group in before.standing() {
+      @standing()[at].number == group.number
+        and @standing()[at].name == group.name
+        and @standing()[at].members == struck(group.members, item)
+    }
+}
+
+pub spec fn struck<T: Equal + Exact>(items: [T], item: T) -> [T] {
+  items.filter(other => other != item)
 }
 
 pub spec fn rise_in_number<T: Owned>(groups: [StandingGroup<T>]) -> Bool {

@@ -305,11 +305,39 @@ fn make_room<T: Key + Copy + Owned>(edit tree: PqTree<T>, group: [T]) -> List<St
   given_up
 }
 
+// A dropped item is in no ordering and no group, every other item is still there, and each group
+// has the number and the name that it had.
+fn drop_one<T: Key + Copy + Owned>(edit tree: PqTree<T>, item: T) {
+  claim if succeeds {
+    every ordering: List<T> {
+      if tree.allows(ordering) {
+        not ordering.has(item)
+          and every other in (old tree).item_list() { other == item or ordering.has(other) }
+      }
+    }
+  }
+
+  claim tree.standing().size == (old tree).standing().size
+  claim every at, before in (old tree).standing() {
+    tree.standing()[at].number == before.number and tree.standing()[at].name == before.name
+  }
+
+  claim if succeeds {
+    every at, before in (old tree).standing() {
+      not tree.standing()[at].members.has(item) and every member in before.members {
+        member == item or tree.standing()[at].members.has(member)
+      }
+    }
+  }
+
+  tree.drop_item(item)
+}
+
 fn revise<T: Key + Copy + Owned>(edit tree: PqTree<T>, group: [T]) {
   _ = tree.clash_with(group)
   _ = make_room(edit tree, group)
   _ = try_out(edit tree, "trial", group)
-  for item in group { tree.drop_item(item) }
+  for item in group { drop_one(edit tree, item) }
 }
 
 pub fn revise_ints(edit tree: PqTree<Int>, group: [Int]) { revise(edit tree, group) }
