@@ -100,8 +100,22 @@ proof fn struck_group_is_kept(
 
   claim keeps(closed, left, item_count - 1)
 
-  prove every number in 0..item_count - 1 {
-    range_list(0, item_count)[former(number, dropped)] == former(number, dropped)
+  // Without these steps the proof takes a long search, which every importer would repeat.
+  keeping_is_leaving_no_gap(layout, members, item_count)
+  keeping_is_leaving_no_gap(closed, left, item_count - 1)
+}
+
+proof fn keeping_is_leaving_no_gap(layout: Layout, members: BitSet, item_count: Size) {
+  claim keeps(layout, members, item_count) == every a in 0..item_count {
+    every b in 0..item_count {
+      every c in 0..item_count {
+        if members.has(a)
+            and members.has(c)
+            and layout.place(a) < layout.place(b) < layout.place(c) {
+          members.has(b)
+        }
+      }
+    }
   }
 }
 
