@@ -1,5 +1,5 @@
 #!/bin/sh
-# Like importers.sh, for the calls on standing groups. Together they'd take over a minute.
+# Like importers.sh, for standing groups and drops. Together they'd take over a minute.
 set -e
 package=$PWD
 project=$(mktemp -d)
@@ -17,7 +17,7 @@ release() {
 
 # Each call can be released, with each kind of item.
 for call in '_ = tree.groups()' '_ = tree.clash_with(items)' '_ = tree.to_give_up_for(items)' \
-  'tree.remove_group(1)' 'tree.remove_named_group("x")'; do
+  'tree.remove_group(1)' 'tree.remove_named_group("x")' 'for item in items { tree.drop_item(item) }'; do
   release <<END
 import local/pqtree { PqTree }
 
@@ -33,6 +33,26 @@ fn ask<T: Key + Copy + Owned>(items: [T]) -> Int {
 fn main() { _ = ask([1, 2]) + ask(['a', 'b']) + ask([Seat { row: "A", number: 1 }]) }
 END
 done
+
+# An importer can rest claims of its own on a removal's and a drop's.
+release <<END
+import local/pqtree { PqTree }
+
+fn retire(edit tree: PqTree<Text>, number: Int, column: Text) -> List<Text> {
+  claim if succeeds { not result.has(column) }
+  claim never panics except ["deep recursion"]
+
+  tree.remove_group(number)
+  tree.drop_item(column)
+  tree.ordering()
+}
+
+fn main() {
+  var tree = PqTree<Text>.new(["a", "b", "c"])
+  tree.add_group(["a", "c"])
+  Console.print(retire(edit tree, 1, "b").join(" "))
+}
+END
 
 # A program may rely on add_group returning nothing, and on Refusal having just these cases.
 release <<END
