@@ -14,19 +14,16 @@ proof fn one_key_is_gone<T: Key + Copy + Owned>(after: Set<T>, before: Set<T>, i
 
   entries = before.items()
   prove entries == entries[..at] + [entries[at]] + entries[at + 1..]
-  filter_all(entries[..at], entry => entry.key != item)
-  filter_all(entries[at + 1..], entry => entry.key != item)
-  prove after.items() == entries.without(at)
+  filter_all(entries[..at], entry => entry.key != item)      // The keys before it all stay,
+  filter_all(entries[at + 1..], entry => entry.key != item)  // and so do those after it.
 }
 
 proof fn struck_by_position<T: Equal + Exact>(items: [T], item: T, at: Int) {
   require items.all_distinct(one => one), 0 <= at < items.size, items[at] == item
   claim struck(items, item) == items.without(at)
 
-  prove items == items[..at] + [item] + items[at + 1..]
-
-  filter_all(items[..at], other => other != item)
-  filter_all(items[at + 1..], other => other != item)
+  filter_all(items[..at], other => other != item)      // The items before it all stay,
+  filter_all(items[at + 1..], other => other != item)  // and so do those after it.
 }
 
 proof fn item_is_struck<T: Key + Copy + Owned>(
@@ -73,7 +70,6 @@ proof fn members_are_struck<T: Key + Copy + Owned>(
   members_stand_for_themselves(before, members)
   members_are_listed(before, group, members)
   prove stands_for(left, group, after)
-  members_are_listed(after, group, left)
   striking_commutes(before.keys(), group, item)
 }
 
@@ -111,7 +107,6 @@ proof fn striking_splits_nothing<T: Equal + Exact>(group: [T], ordering: [T], it
   if ordering.find(item) is some(at) {
     struck_by_position(ordering, item, at)
     left = struck(ordering, item)
-    prove every i in 0..left.size { left[i] == ordering[rosters.former(i, at)] }
     prove every i in 0..left.size { struck(group, item).has(left[i]) == group.has(left[i]) }
   }
 }

@@ -67,7 +67,6 @@ pub proof fn struck_groups_fit(after: [Entry], before: [Entry], dropped: Size, i
       closed.place(number) == layout.place(former(number, dropped))
     }
 
-    prove has_no_ties(closed, item_count - 1)
     prove every at in 0..after.size { keeps(closed, after[at].members, item_count - 1) } by {
       struck_group_is_kept(
         closed,
@@ -78,8 +77,6 @@ pub proof fn struck_groups_fit(after: [Entry], before: [Entry], dropped: Size, i
         item_count,
       )
     }
-
-    prove keeps_all(closed, after, item_count - 1)
   }
 }
 
@@ -102,7 +99,7 @@ proof fn struck_group_is_kept(
 
   // Without these steps the proof takes a long search, which every importer would repeat.
   keeping_is_leaving_no_gap(layout, members, item_count)
-  keeping_is_leaving_no_gap(closed, left, item_count - 1)
+  keeping_is_leaving_no_gap(closed, left, item_count - 1)  // The same again, after the drop.
 }
 
 proof fn keeping_is_leaving_no_gap(layout: Layout, members: BitSet, item_count: Size) {
