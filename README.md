@@ -1,5 +1,5 @@
 # pqtree
-Finds the orders in which your items can go when some groups of them have to stay side by side, such as a table's columns under their headings, or a book's chapters. Groups may overlap. You add them one at a time, and the package keeps a PQ-tree that stands for every ordering that's left, however many there are. If a group doesn't fit, you can ask which others are in its way, and remove them.
+Finds the orders in which your items can go when some groups of them have to stay side by side, such as a table's columns under their headings, or a book's chapters. Groups may overlap. You add them one at a time, and the package keeps a PQ-tree that stands for every ordering that's left, however many there are. If a group doesn't fit, you can ask which others are in its way, and remove them. You can also drop an item and go on.
 
 Add it to your project with `stet add PATH/TO/THIS/FOLDER local/pqtree`. Your first `stet release` repeats some of the package's proofs, which takes about half a minute.
 
@@ -27,6 +27,10 @@ fn main() {
   for group in tree.to_give_up_for(freight) { tree.remove_group(group.number) }
   number = tree.add_named_group("freight", freight)
   Console.print("group {number} gives {tree.outline()}")  // group 3 gives (name [weight price tax])
+
+  // The tax column leaves the table. Group 1 still stands, with just price in it.
+  tree.drop_item("tax")
+  Console.print(tree.outline())  // (name (price weight))
 }
 ```
 demo/main.stet is a longer example. An item can be any value that owns its data and can be copied and put in a Set, such as a Text, an Int or a record of those.
@@ -38,6 +42,7 @@ demo/main.stet is a longer example. An item can be any value that owns its data 
 | `add_named_group(name, group)` | Does the same under a name, and returns the group's number. A name is any text, compared exactly. If a standing group has it, this fails with `NameInUse`, ahead of any other refusal. |
 | `groups()` | Lists the standing groups by rising number. Each is a `StandingGroup` with a `number`, an optional `name`, and its `members`, once each and in the order of your list. |
 | `remove_group(number)`, `remove_named_group(name)` | Removes a standing group and frees its name, or fails with `NoSuchGroup`. |
+| `drop_item(item)` | Strikes an item out of your list and out of each standing group, or fails with `NoSuchItem` and changes nothing. From then on the item is unknown. |
 | `clash_with(group)` | Says why a group doesn't fit. It returns some standing groups that no ordering keeps together along with it, though one would if any of them were left out. Of several such clashes, you get the one whose highest number is lowest, then its next highest, and so on. It needn't be the shortest. |
 | `to_give_up_for(group)` | Says what to remove so that a group fits. Starting with that group, and going by rising number, each standing group is kept if it fits with all those kept so far. It returns the rest, which needn't be the fewest. |
 | `ordering()` | Returns one allowed ordering. It's your own order if that's allowed, and otherwise the first in dictionary order, going by your list. |
@@ -49,6 +54,8 @@ demo/main.stet is a longer example. An item can be any value that owns its data 
 
 A group *stands* from when it's accepted until it's removed, even if it's empty, repeats another or follows from others. Each gets the next number, from 1, and a tree never reuses or shifts one. A refused group gets no number, and doesn't come back when others are removed.
 
+After a drop, every group still stands with its number and its name, even if it's left with one member or none. The rest of your list stays in its order, no number is used, and you may drop the last item. Each ordering that you had is still allowed, without the item. **There may be new orderings too,** since the tree requires only what its standing groups do. If {a, b} and {b, c} stand and you drop b, they become {a} and {c}, so a needn't be next to c any more. To keep them together, add {a, c}.
+
 The two questions change nothing. They answer in the form and order of `groups()`, with an empty list exactly when the group would be accepted, and they fail only with `:unknown_item(position)`. A group may have several clashes, so breaking one isn't always enough.
 
 A `copy` of a tree has the same groups, names and next number, and is independent from then on.
@@ -56,24 +63,26 @@ A `copy` of a tree has the same groups, names and next number, and is independen
 ## Speed
 Adding a group, or making an ordering, takes time roughly in proportion to the number of items in the tree, however small the group is. bench/main.stet adds about as many groups as there are items. That takes 20 to 70 ms in all for 1,000 items, and 2 to 10 s for 10,000.
 
-A removal builds the tree again, and so do the questions, unless the group fits. bench/editing.stet times them with 1,000 items and 1,000 small groups:
+A removal or a drop builds the tree again, and so do the questions, unless the group fits. bench/editing.stet times them with 1,000 items and 1,000 small groups:
 
 | Call | Costs about as much as | Time |
 |-|-|-|
-| A removal, or `to_give_up_for` | adding all the groups once | 10 to 30 ms |
+| A removal, a drop, or `to_give_up_for` | adding all the groups once | 10 to 35 ms |
 | `clash_with`, for a clash of up to ten groups | adding them up to three times | 10 to 70 ms |
 | `clash_with`, for a clash of 999 groups | adding them six times, a factor that grows with the logarithm of their number | 70 to 130 ms |
 
-Each removal pays that again, so removing hundreds of those groups takes seconds.
+Each removal or drop pays that again, so hundreds of them take seconds.
 
 A standing group takes up to a bit of memory for each item in the tree. A removed one leaves its number behind, which takes 8 bytes.
 
 The calls recurse as deep as the groups are nested. A native program's stack holds 100,000 levels, which it takes billions of group members to build. Built as JavaScript, 2,000 levels fit and 4,000 don't, and a browser may hold fewer.
 
 ## What's proved
-- After any adds and removals, the tree allows exactly the orderings of your items in which every standing group is contiguous. A new tree of the same items accepts all those groups, and then has the same shape, count and ordering at each index.
+- After any adds, removals and drops, the tree allows exactly the orderings of your items in which every standing group is contiguous. A new tree of the same items accepts all those groups, and then has the same shape, count and ordering at each index.
 - In any series of groups, one of known items is accepted if some such ordering keeps it together too, and is refused if none does. A refusal leaves the tree unchanged.
 - An accepted group is listed last, with the next number, its name and its members. A removal takes just that group off the list, and leaves the next number alone. It fails only if there's no such group, and then changes nothing.
+- A drop takes just that item out of your list and out of each group, and leaves the rest in their order. So it's in no ordering, and every other item is in each. The groups keep their numbers and names, and the next number stays. It fails exactly when the tree lacks the item, and then changes nothing.
+- Each ordering that was allowed before a drop is allowed after it, with the item struck out.
 - A name is refused exactly when a standing group has it, and no two have the same one.
 - Both questions answer with standing groups, by rising number, and with none exactly when the group would be accepted. They fail only for an unknown item.
 - A clash is real, and needs each of its groups. No other clash has a lower highest number, or ties on that and has a lower next highest, and so on.
@@ -84,7 +93,7 @@ The calls recurse as deep as the groups are nested. A native program's stack hol
 - `shape` stands for exactly the allowed orderings, and its items read from left to right as `ordering()`. An `:any_order` node has at least two children, and a `:reversible` one at least three.
 - The same list of items and the same accepted groups give the same shape, and the same ordering at each index. It doesn't matter in what order the groups came, how often, how their members were listed, or what was refused along the way.
 - `new` fails only for a repeated item. The position in a failure is that of the first repeat, or of the group's first unknown item.
-- `new`, the calls that add, list, remove and ask about groups, `ordering`, `ordering_at`, `count` and `shape` always end, and don't panic unless the stack or the memory runs out.
+- `new`, the calls that add, list, remove and ask about groups, `drop_item`, `ordering`, `ordering_at`, `count` and `shape` always end, and don't panic unless the stack or the memory runs out.
 
 The claims about one call are in pqtree.stet, and proved.stet joins them up over several. `allows_what_stands`, in proofs/standing.stet, says what every tree allows.
 
@@ -100,11 +109,12 @@ A call panics if it recurses too deep for the stack, and `orderings` would if it
 ## What's only tested
 - The text that `outline` makes from the shape. tests/outline.tests reads it back.
 - The messages of failures.
+- That dropping an item which is in no group brings no new orderings.
 - That the time to add a group or read the tree grows in proportion to the items, even if groups are nested 50,000 deep.
-- That a removal or a question takes under a second with 1,000 items and 1,000 small groups.
+- That a removal, a drop or a question takes under a second with 1,000 items and 1,000 small groups.
 - That a program which imports the package can be released. test/readme.sh, test/importers.sh and test/importers_standing.sh try that from a new project.
 
-Tests also try the proved rules, in case a claim is worded wrongly. tests/model.tests tries every group on every tree of up to six items, against a plain list of all the orderings, and random adds, removals and questions against a search of every set of groups. tests/larger.tests tries the first ordering, the shape, the order of the list, removals and the questions on random trees of up to 40 items. tests/records.tests has records as items, and test/large.sh runs 10,000 items.
+Tests also try the proved rules, in case a claim is worded wrongly. tests/model.tests tries every group on every tree of up to six items, against a plain list of all the orderings, and random adds, removals, drops and questions against a search of every set of groups. tests/larger.tests tries the first ordering, the shape, the order of the list, removals, drops and the questions on random trees of up to 40 items. tests/records.tests has records as items, and test/large.sh runs 10,000 items.
 
 ## The code
 node.stet is the tree, reduce.stet rewrites it for a group, and rank.stet counts and numbers its orderings. roster.stet keeps the standing groups, replay.stet builds trees from them, and obstacles.stet answers the two questions. layout.stet and meaning.stet define words for the claims, and proofs/ has the lemmas.

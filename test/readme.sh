@@ -22,4 +22,5 @@ the group can't be kept together along with the earlier groups
 1 billing [price, tax]
 2 (no name) [name, price]
 group 3 gives (name [weight price tax])
+(name (price weight))
 END
