@@ -79,28 +79,28 @@ The calls recurse as deep as the groups are nested. A native program's stack hol
 
 ## What's proved
 - After any adds, removals and drops, the tree allows exactly the orderings of your items in which every standing group is contiguous. A new tree of the same items accepts all those groups, and then has the same shape, count and ordering at each index.
-- In any series of groups, one of known items is accepted if some such ordering keeps it together too, and is refused if none does. A refusal leaves the tree unchanged.
+- A group is accepted exactly when the tree has all its items, its name (if any) is free, and some allowed ordering keeps it together. A refusal leaves the tree unchanged.
 - An accepted group is listed last, with the next number, its name and its members. A removal takes just that group off the list, and leaves the next number alone. It fails only if there's no such group, and then changes nothing.
 - A drop takes just that item out of your list and out of each group, and leaves the rest in their order. So it's in no ordering, and every other item is in each. The groups keep their numbers and names, and the next number stays. It fails exactly when the tree lacks the item, and then changes nothing.
-- Each ordering that was allowed before a drop is allowed after it, with the item struck out.
+- Each ordering that was allowed before a drop is allowed after it, with the item struck out. There may be new ones too.
 - A name is refused exactly when a standing group has it, and no two have the same one.
 - Both questions answer with standing groups, by rising number, and with none exactly when the group would be accepted. They fail only for an unknown item.
-- A clash is real, and needs each of its groups. No other clash has a lower highest number, or ties on that and has a lower next highest, and so on.
-- The groups that aren't given up all fit with yours, and each that is given up doesn't fit with yours and the older ones that are kept. If you remove those, your group is accepted, and none of them could then be added back.
+- The groups in a clash don't fit with yours, but would if any one of them were left out. Of several clashes, you get the one whose highest number is lowest, then its next highest, and so on.
+- If you remove the groups that `to_give_up_for` returns, yours is accepted, and none of them could then be added back. It returns a group only if that can't fit with yours and the older ones that are kept.
 - `ordering` returns the allowed ordering that's first in dictionary order, going by your list. That's your own order whenever it's allowed.
 - `ordering_at` gives each allowed ordering at just one index, with no gaps, and gives nothing else. `orderings` steps through those indexes from 0, so it starts with `ordering()`.
 - `count` is exactly the number of allowed orderings, and fails only if that doesn't fit in an Int.
 - `shape` stands for exactly the allowed orderings, and its items read from left to right as `ordering()`. An `:any_order` node has at least two children, and a `:reversible` one at least three.
-- The same list of items and the same accepted groups give the same shape, and the same ordering at each index. It doesn't matter in what order the groups came, how often, how their members were listed, or what was refused along the way.
+- The same list of items and the same standing groups give the same shape, and the same ordering at each index. It doesn't matter in what order the groups came, how often, how their members were listed, or what was refused along the way.
 - `new` fails only for a repeated item. The position in a failure is that of the first repeat, or of the group's first unknown item.
 - `new`, the calls that add, list, remove and ask about groups, `drop_item`, `ordering`, `ordering_at`, `count` and `shape` always end, and don't panic unless the stack or the memory runs out.
 
 The claims about one call are in pqtree.stet, and proved.stet joins them up over several. `allows_what_stands`, in proofs/standing.stet, says what every tree allows.
 
 ### Where the proofs stop
-- Stet proves generic code one type at a time. The claims about one call are proved for Int, Text and a record of a Text and an Int, and so are the rules that a tree allows just what its standing groups do, that the items and the allowed orderings determine its shape and list, and that giving up makes room. Those about a series of groups, a new tree of the standing groups, and one clash against another are proved for Text. Other types run the same code, with no proof of their own.
+- Stet proves generic code for one type of item at a time. The rules above are proved for Int, Text and a record of a Text and an Int, except that those which compare two trees or two clashes are proved for Text alone. Other types run the same code, with no proof of their own.
 - An index is an Int, so `ordering_at` and `orderings` can't get past the first 2^63 orderings. If there are more, a random index isn't a fair draw from them all. For that, make the choices yourself from `shape()`.
-- The proof that two lists are the same uses Stet's model of a Set, which leaves out the hash table that no code can see.
+- The proofs that two trees give the same answers rely on Stet's model of a Set, in which two Sets are the same if they have the same items in the same order.
 - Nothing is proved about time, memory or the depth of the stack.
 
 ## What's checked at run time
