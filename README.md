@@ -38,7 +38,7 @@ demo/main.stet is a longer example. An item can be any value that owns its data 
 | Call | What it does |
 |-|-|
 | `PqTree<T>.new(items)` | Makes a tree that allows any order. It fails with `DuplicateItem` if two items are equal. |
-| `add_group(group)` | Requires these items to be side by side, in any order. It fails with `:conflict` if they can't be, or with `:unknown_item(position)`. |
+| `add_group(group)` | Requires these items to be side by side, in any order. It returns nothing, and the group is the last in `groups()`. It fails with `:conflict` if they can't be, or with `:unknown_item(position)`. |
 | `add_named_group(name, group)` | Does the same under a name, and returns the group's number. A name is any text, compared exactly. If a standing group has it, this fails with `NameInUse`, ahead of any other refusal. |
 | `groups()` | Lists the standing groups by rising number. Each is a `StandingGroup` with a `number`, an optional `name`, and its `members`, once each and in the order of your list. |
 | `remove_group(number)`, `remove_named_group(name)` | Removes a standing group and frees its name, or fails with `NoSuchGroup`. |
@@ -50,11 +50,15 @@ demo/main.stet is a longer example. An item can be any value that owns its data 
 | `orderings()` | Iterates over them all, one at a time, even if there are too many to count. |
 | `ordering_at(index)` | Jumps to one of those, or returns none if the index is out of range. |
 | `shape()` | Returns the tree as `:item`, `:any_order` and `:reversible` nodes, or none if there are no items. |
-| `outline()` | Writes the tree for a person to read. What's in `( )` may go in any order, and what's in `[ ]` may only be reversed. An item that isn't one plain word is quoted, as in `(name "unit price")`. |
+| `outline()` | Writes the tree for a person to read. What's in `( )` may go in any order, and what's in `[ ]` may only be reversed. An item that isn't one plain word is quoted, as in `(name "unit price")`. Items that print alike look alike in an outline, so use `shape()` to tell them apart. |
 
 A group *stands* from when it's accepted until it's removed, even if it's empty, repeats another or follows from others. Each gets the next number, from 1, and a tree never reuses or shifts one. A refused group gets no number, and doesn't come back when others are removed.
 
-After a drop, every group still stands with its number and its name, even if it's left with one member or none. The rest of your list stays in its order, no number is used, and you may drop the last item. Each ordering that you had is still allowed, without the item. **There may be new orderings too,** since the tree requires only what its standing groups do. If {a, b} and {b, c} stand and you drop b, they become {a} and {c}, so a needn't be next to c any more. To keep them together, add {a, c}.
+After a drop, every group still stands with its number and its name, even if it's left with one member or none. The rest of your list stays in its order, no number is used, and you may drop the last item. Each ordering that you had is still allowed, without the item.
+
+**A drop can rearrange the other items,** because those that were tied together only through the dropped one come apart. Take the items a, d, b, c with the groups {a, b} and {b, c}, for which `ordering()` is a, b, c, d. If you drop b, the groups become {a} and {c}, the count goes from 4 to 6, and `ordering()` is a, d, c. Adding {a, c} puts those two side by side again.
+
+Grouping the old neighbors doesn't always restore the tie. The items a, b, x, c, d, e with the groups {a, b, x} and {x, c, d} have 16 orderings, and 24 once x is dropped. Adding {b, c} rules out too much, and leaves only 4. The group that brings back those 16 is {a, b, c, d}.
 
 The two questions change nothing. They answer in the form and order of `groups()`, with an empty list exactly when the group would be accepted, and they fail only with `:unknown_item(position)`. A group may have several clashes, so breaking one isn't always enough.
 
@@ -75,7 +79,7 @@ Each removal or drop pays that again, so hundreds of them take seconds.
 
 A standing group takes up to a bit of memory for each item in the tree. A removed one leaves its number behind, which takes 8 bytes.
 
-The calls recurse as deep as the groups are nested. A native program's stack holds 100,000 levels, which it takes billions of group members to build. Built as JavaScript, 2,000 levels fit and 4,000 don't, and a browser may hold fewer.
+The calls recurse as deep as the groups are nested. A native program's stack holds 100,000 levels, which it takes billions of group members to build. As JavaScript, adding a group across 2,500 nested levels worked, and across 3,000 it panicked. As WebAssembly, 1,600 levels worked and 2,000 panicked. A browser may hold fewer.
 
 ## What's proved
 - After any adds, removals and drops, the tree allows exactly the orderings of your items in which every standing group is contiguous. A new tree of the same items accepts all those groups, and then has the same shape, count and ordering at each index.

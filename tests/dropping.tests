@@ -99,7 +99,6 @@ test "a drop brings no refused group back" {
   expect tree.outline() == "((b c) d)" and listing(tree) == ["1 - [b]", "2 - [b, c]"]
 }
 
-// NOTES.md says why there are more than the old orderings with b struck out.
 test "items that were only tied together through the dropped one come apart" {
   var tree = tree_of("abcd", "ab bc")
   expect tree.outline() == "([a b c] d)"
