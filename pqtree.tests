@@ -1,4 +1,5 @@
 import ./node { Kind, join }
+import ./tests/helpers { items_below, tree_of }
 
 test "a new tree has the items in the order that they were given" {
   tree = PqTree<Text>.new(["name", "city", "age"])
@@ -31,13 +32,6 @@ test "an outline quotes just the names that need it" {
 
 test "an item can't be given twice" {
   expect PqTree<Text>.new(["a", "b", "a", "b"]) fails DuplicateItem { position: 2 }
-}
-
-// Each letter is an item, and each word is a group.
-fn tree_of(letters: Str, groups: Str) -> PqTree<Char> {
-  var tree = PqTree<Char>.new(letters.char_list())
-  for group in groups.words() { tree.add_group(group.char_list()) }
-  tree
 }
 
 test "a group that overlaps no other may go anywhere, in any order" {
@@ -90,12 +84,10 @@ test "a group with an unknown item is refused, and changes nothing" {
   expect empty.add_group(['a']) fails :unknown_item(0)
 }
 
-fn numbers_below(end: Size) -> List<Int> { List.filled_by(end, number => number) }
-
 test "twenty free items can be counted, and twenty-one can't until they're grouped" {
-  expect PqTree<Int>.new(numbers_below(20)).count() == 2_432_902_008_176_640_000
+  expect PqTree<Int>.new(items_below(20)).count() == 2_432_902_008_176_640_000
 
-  var tree = PqTree<Int>.new(numbers_below(21))
+  var tree = PqTree<Int>.new(items_below(21))
   expect tree.count() fails TooLarge {}
   tree.add_group([0, 1])
   expect tree.count() == 2 * 2_432_902_008_176_640_000
@@ -103,8 +95,8 @@ test "twenty free items can be counted, and twenty-one can't until they're group
 
 // Each group takes in one more item, which may go on either side, and so doubles the count.
 fn nested_tree(item_count: Size) -> PqTree<Int> {
-  var tree = PqTree<Int>.new(numbers_below(item_count))
-  for size in 2..item_count { tree.add_group(numbers_below(size)) }
+  var tree = PqTree<Int>.new(items_below(item_count))
+  for size in 2..item_count { tree.add_group(items_below(size)) }
   tree
 }
 
@@ -130,10 +122,10 @@ test "an index has an ordering only if it's below the count" {
 }
 
 test "orderings can be listed when there are too many to count" {
-  tree = PqTree<Int>.new(numbers_below(50))
+  tree = PqTree<Int>.new(items_below(50))
   var seen = Set<List<Int>>()
   for ordering in tree.orderings() {
-    expect ordering.sorted() == numbers_below(50)
+    expect ordering.sorted() == items_below(50)
     expect seen.add(ordering)
     if seen.size == 3000 { break }
   }
@@ -172,7 +164,7 @@ const level_count = 50_000
 // items from the bottom up. Four items that are in no group come after those. The levels aren't
 // standing groups, so this tree is only good for adding groups and reading orderings.
 fn deep_tree(kind: Kind, nested: [Int]) -> PqTree<Int> {
-  require nested.size > 0 and nested.sorted() == numbers_below(nested.size)
+  require nested.size > 0 and nested.sorted() == items_below(nested.size)
   require kind is :any_order or nested.size % 2 == 1
 
   var deep = Node.item(nested[0])
@@ -180,14 +172,14 @@ fn deep_tree(kind: Kind, nested: [Int]) -> PqTree<Int> {
     deep = join(kind, [deep] + added.map(number => Node.item(number)))
   }
 
-  items = numbers_below(nested.size + 4)
+  items = items_below(nested.size + 4)
   free = items[nested.size..].map(number => Node.item(number))
   PqTree { items: Set.of(items), root: join(:any_order, [deep] + free), roster: Roster.new() }
 }
 
 // Work that's quadratic in the levels runs far past these tests' time limit, so don't raise that.
 test "groups that cut across many levels are refused quickly" {
-  var tree = deep_tree(:any_order, numbers_below(level_count + 1))
+  var tree = deep_tree(:any_order, items_below(level_count + 1))
   free = level_count + 1
   tree.add_group([free, free + 1])
   tree.add_group([free + 2, free + 3])
@@ -196,7 +188,7 @@ test "groups that cut across many levels are refused quickly" {
 
 test "a group takes time in proportion to the items, however they're nested" {
   kind = each(Kind.all)
-  numbers = numbers_below(if kind is :reversible { 2 * level_count + 1 } else { level_count + 1 })
+  numbers = items_below(if kind is :reversible { 2 * level_count + 1 } else { level_count + 1 })
 
   // The order of the numbers decides at which end of each level the next one is stored.
   nested = if each(true, false) { numbers } else { numbers.reversed() }
@@ -217,7 +209,7 @@ test "a group takes time in proportion to the items, however they're nested" {
 }
 
 test "reading a deep tree takes time in proportion to the items" {
-  tree = deep_tree(each(Kind.all), numbers_below(level_count + 1))
+  tree = deep_tree(each(Kind.all), items_below(level_count + 1))
   for index in 0..20 {
     expect tree.ordering_at(index) is not none
     expect tree.count() fails TooLarge {}

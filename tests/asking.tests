@@ -1,15 +1,7 @@
 // Asks what's in a proposed group's way, through the package's public calls.
 
-import pqtree { NoSuchGroup, PqTree, StandingGroup }
-
-// Each letter is an item, and each word is a group.
-fn tree_of(letters: Str, groups: Str) -> PqTree<Char> {
-  var tree = PqTree<Char>.new(letters.char_list())
-  for group in groups.words() { tree.add_group(group.char_list()) }
-  tree
-}
-
-fn numbers<T: Owned>(groups: [StandingGroup<T>]) -> List<Int> { groups.map(group => group.number) }
+import pqtree { NoSuchGroup, PqTree }
+import ./helpers { long_chain, numbers, tree_of }
 
 test "older groups are kept, even if more have to be given up" {
   (letters, groups, given_up) = each(
@@ -73,15 +65,8 @@ test "a refusal is explained and resolved" {
   expect tree.outline() == "(name [weight price tax])"
 }
 
-// The items are 1 to 1,000, and group k is {k, k + 1}.
-fn chain() -> PqTree<Int> {
-  var tree = PqTree<Int>.new(List.filled_by(1000, at => at + 1))
-  for k in 1..1000 { tree.add_group([k, k + 1]) }
-  tree
-}
-
 test "a short clash is found at the end of a long chain" {
-  var tree = chain()
+  var tree = long_chain()
   expect numbers(tree.clash_with([990, 1000])) == [989, 990]
   expect numbers(tree.to_give_up_for([990, 1000])) == [990]
   tree.remove_group(990)
@@ -91,7 +76,7 @@ test "a short clash is found at the end of a long chain" {
 }
 
 test "a group that would close a ring clashes with the whole chain" {
-  tree = chain()
+  tree = long_chain()
   expect tree.clash_with([1, 1000]) == tree.groups()
   expect numbers(tree.to_give_up_for([1, 1000])) == [999]
 }

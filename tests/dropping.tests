@@ -1,13 +1,7 @@
 // Drops items, through the package's public calls.
 
 import pqtree { NameInUse, NoSuchItem, PqTree, StandingGroup, TooLarge }
-
-// Each letter is an item, and each word is a group.
-fn tree_of(letters: Str, groups: Str) -> PqTree<Char> {
-  var tree = PqTree<Char>.new(letters.char_list())
-  for group in groups.words() { tree.add_group(group.char_list()) }
-  tree
-}
+import ./helpers { long_chain, numbers, tree_of }
 
 fn listing(tree: PqTree<Char>) -> List<Text> {
   tree.groups().map(group => {
@@ -83,13 +77,12 @@ test "a drop can bring the count into range, and leaves the other items in their
 
 test "a chain of 1,000 items can lose both its ends, and still explain a refusal" {
   items = List.filled_by(1000, at => at + 1)
-  var tree = PqTree<Int>.new(items)
-  for k in 1..=999 { tree.add_group([k, k + 1]) }
+  var tree = long_chain()
   tree.drop_item(1000)
   tree.drop_item(1)
   expect tree.count() == 2 and tree.ordering() == items[1..999] and tree.groups().size == 999
-  expect tree.clash_with([997, 999]).map(group => group.number) == [996, 997]
-  expect tree.to_give_up_for([997, 999]).map(group => group.number) == [997]
+  expect numbers(tree.clash_with([997, 999])) == [996, 997]
+  expect numbers(tree.to_give_up_for([997, 999])) == [997]
 }
 
 test "a drop brings no refused group back" {

@@ -132,6 +132,15 @@ test "the same items and accepted groups give the same list, however they came" 
   }
 }
 
+// Compares the shapes, and the lists at their start, at random, at their end and just past it.
+fn expect_alike(tree: PqTree<Int>, fresh: PqTree<Int>, edit rng: Rng) {
+  expect tree.shape() == fresh.shape()
+  end = fresh.count() catch _ { Int.max_value() }
+  for index in [0, rng.below(end), end - 1, end] {
+    expect tree.ordering_at(index) == fresh.ordering_at(index)
+  }
+}
+
 test "after removals, a larger tree is like a new one of the groups that stay" (seed: Int) {
   var rng = random.new(seed)
   puzzle = Puzzle.new(edit rng)
@@ -141,11 +150,7 @@ test "after removals, a larger tree is like a new one of the groups that stay" (
   }
 
   fresh = Puzzle { ..puzzle, groups: staying }.tree()
-  expect tree.shape() == fresh.shape()
-  end = fresh.count() catch _ { Int.max_value() }
-  for index in [0, rng.below(end), end - 1, end] {
-    expect tree.ordering_at(index) == fresh.ordering_at(index)
-  }
+  expect_alike(tree, fresh, edit rng)
 }
 
 test "after drops, a larger tree is like a new one of the items that stay" (seed: Int) {
@@ -160,11 +165,8 @@ test "after drops, a larger tree is like a new one of the items that stay" (seed
     groups: puzzle.groups.map(group => group.filter(item => not dropped.has(item))),
   }.tree()
 
-  expect tree.shape() == fresh.shape() and tree.groups() == fresh.groups()
-  end = fresh.count() catch _ { Int.max_value() }
-  for index in [0, rng.below(end), end - 1, end] {
-    expect tree.ordering_at(index) == fresh.ordering_at(index)
-  }
+  expect tree.groups() == fresh.groups()
+  expect_alike(tree, fresh, edit rng)
 }
 
 fn Puzzle.fits(self, proposed: [Int], groups: [StandingGroup<Int>]) -> Bool {

@@ -2,6 +2,7 @@
 
 import pqtree { NameInUse, NoSuchGroup, NoSuchItem, PqTree, Shape, StandingGroup }
 import random
+import ./helpers { items_below }
 
 type Ordering = List<Int>
 
@@ -9,7 +10,7 @@ type Ordering = List<Int>
 type Pair { tree: PqTree<Int>, model: List<Ordering> }
 
 fn Pair.new(item_count: Size) -> Pair {
-  items = List.filled_by(item_count, item => item)
+  items = items_below(item_count)
   Pair { tree: PqTree<Int>.new(items), model: permutations(items) }
 }
 
@@ -71,7 +72,7 @@ fn Pair.expect_agreement(self) {
 }
 
 fn group_of_bits(bits: Int, item_count: Size) -> List<Int> {
-  List.filled_by(item_count, item => item).filter(item => (bits >> item) & 1 == 1)
+  items_below(item_count).filter(item => (bits >> item) & 1 == 1)
 }
 
 test "every group on every tree of up to six items agrees with the model" {
@@ -108,7 +109,7 @@ test "generated groups of seven items agree with the model" (groups: List<List<I
 }
 
 test "the whole list is the same if the accepted groups come backward" (groups: List<List<Item>>) {
-  items = List.filled_by(7, item => item)
+  items = items_below(7)
   var forward = PqTree<Int>.new(items), accepted = List<List<Int>>()
   for group in groups {
     members = group.map(item => Int(item))
@@ -125,7 +126,14 @@ test "the whole list is the same if the accepted groups come backward" (groups: 
 
 type Standing = StandingGroup<Int>
 
-type Ledger { all_orderings: List<Ordering>, standing: List<Standing> = [], last_number: Int = 0 }
+type Ledger {
+  items: List<Int>,
+  all_orderings: List<Ordering>,  // These include the ones that split a group.
+  standing: List<Standing> = [],
+  last_number: Int = 0,
+}
+
+fn Ledger.new(items: [Int]) -> Ledger { Ledger { items, all_orderings: permutations(items) } }
 
 fn Ledger.orderings(self, groups: [Standing]) -> List<Ordering> {
   @all_orderings.filter(ordering => groups.all(group => is_contiguous(ordering, group.members)))
@@ -169,7 +177,7 @@ fn Ledger.add(edit self, edit tree: PqTree<Int>, name: Text?, group: [Int]) {
     }
   } else {
     @last_number += 1
-    members = @all_orderings[0].filter(item => group.has(item))
+    members = @items.filter(item => group.has(item))
     @standing.push(Standing { number: @last_number, name, members })
     match name {
       some(text) => { expect tree.add_named_group(text, group) == @last_number }
@@ -200,9 +208,9 @@ fn Ledger.remove_named(edit self, edit tree: PqTree<Int>, name: Str) {
 
 test "random adds, removals and questions agree with the model" (seed: Int) {
   var rng = random.new(seed)
-  var items = List.filled_by(each(1, 3, 4, 5, 6), item => item)
+  var items = items_below(each(1, 3, 4, 5, 6))
   rng.shuffle(edit items)
-  var tree = PqTree<Int>.new(items), ledger = Ledger { all_orderings: permutations(items) }
+  var tree = PqTree<Int>.new(items), ledger = Ledger.new(items)
   for _ in 0..25 {
     // Pairs make the longest clashes.
     size = if rng.chance(0.6) { 2 } else { rng.below(6) }
@@ -228,8 +236,7 @@ test "random adds, removals and questions agree with the model" (seed: Int) {
 }
 
 fn Ledger.drop(edit self, edit tree: PqTree<Int>, item: Int) {
-  items = @all_orderings[0]
-  if items.has(item) {
+  if @items.has(item) {
     tree.drop_item(item)
   } else {
     expect tree.drop_item(item) fails NoSuchItem {}
@@ -237,7 +244,8 @@ fn Ledger.drop(edit self, edit tree: PqTree<Int>, item: Int) {
 
   struck = @orderings(@standing).map(ordering => ordering.filter(other => other != item))
   was_in_a_group = @standing.any(group => group.members.has(item))
-  @all_orderings = permutations(items.filter(other => other != item))
+  @items.retain(other => other != item)
+  @all_orderings = permutations(@items)
   for edit group in @standing { group.members.retain(member => member != item) }
 
   // No ordering is lost, and an item that was in no group frees nothing.
@@ -248,9 +256,9 @@ fn Ledger.drop(edit self, edit tree: PqTree<Int>, item: Int) {
 
 test "random drops, among adds, removals and questions, agree with the model" (seed: Int) {
   var rng = random.new(seed)
-  var items = List.filled_by(6, item => item)
+  var items = items_below(6)
   rng.shuffle(edit items)
-  var tree = PqTree<Int>.new(items), ledger = Ledger { all_orderings: permutations(items) }
+  var tree = PqTree<Int>.new(items), ledger = Ledger.new(items)
   while not items.is_empty() {
     for _ in 0..rng.below(4) {
       group = rng.sample(items, min(2 + rng.below(2), items.size))

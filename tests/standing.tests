@@ -1,6 +1,7 @@
 // Numbers, names, lists and removes groups, through the package's public calls.
 
 import pqtree { NameInUse, NoSuchGroup, PqTree, StandingGroup }
+import ./helpers { numbers, tree_of }
 
 test "every accepted group stands under the next number, and a refusal uses none" {
   var tree = PqTree<Int>.new([30, 10, 40, 20])
@@ -13,7 +14,7 @@ test "every accepted group stands under the next number, and a refusal uses none
   tree.add_group([20])
   tree.add_group([30, 10])
   tree.add_group([10, 30, 40])
-  expect tree.groups().map(group => group.number) == [1, 2, 3, 4, 5, 6]
+  expect numbers(tree.groups()) == [1, 2, 3, 4, 5, 6]
   expect tree.groups().map(group => group.members)
     == [[30, 10], [10, 40], [], [20], [30, 10], [30, 10, 40]]
 }
@@ -56,8 +57,7 @@ test "a name is any text, and is compared exactly" {
 }
 
 test "a removal frees just what no other standing group holds" {
-  var tree = PqTree<Char>.new("abcd".char_list())
-  for group in "ab bc abc ab".words() { tree.add_group(group.char_list()) }
+  var tree = tree_of("abcd", "ab bc abc ab")
   expect tree.count() == 4
   tree.remove_group(1)
   expect tree.count() == 4
@@ -72,7 +72,7 @@ test "a removal frees just what no other standing group holds" {
 }
 
 test "removing a group that doesn't stand changes nothing" {
-  var tree = PqTree<Char>.new("abcd".char_list())
+  var tree = tree_of("abcd", "")
   tree.add_named_group("billing", ['a', 'b'])
   tree.add_named_group("gone", ['b', 'c'])
   tree.add_group(['d'])
@@ -84,7 +84,7 @@ test "removing a group that doesn't stand changes nothing" {
 }
 
 test "a removal frees the name but not the number, and brings no refused group back" {
-  var tree = PqTree<Char>.new("abc".char_list())
+  var tree = tree_of("abc", "")
   tree.add_group(['a', 'b'])
   tree.add_named_group("x", ['b', 'c'])
   expect tree.add_group(['a', 'c']) fails :conflict
@@ -94,7 +94,7 @@ test "a removal frees the name but not the number, and brings no refused group b
 }
 
 test "a copy has the same groups, names and next number, and is independent" {
-  var tree = PqTree<Char>.new("abc".char_list())
+  var tree = tree_of("abc", "")
   expect tree.add_named_group("x", ['a', 'b']) == 1
 
   var other = copy tree
