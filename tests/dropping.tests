@@ -1,11 +1,11 @@
 // Drops items, through the package's public calls.
 
 import pqtree { NameInUse, NoSuchItem, PqTree, StandingGroup, TooLarge }
-import ./helpers { long_chain, numbers, tree_of }
+import ./helpers { items_below, long_chain, numbers, tree_of }
 
-fn listing(tree: PqTree<Char>) -> List<Text> {
+fn listing<T: Key + Copy + Owned + Shown>(tree: PqTree<T>) -> List<Text> {
   tree.groups().map(group => {
-    members = group.members.map(letter => "{letter}").join(", ")
+    members = group.members.map(item => "{item}").join(", ")
     "{group.number} {group.name else "-"} [{members}]"
   })
 }
@@ -100,4 +100,63 @@ test "items that were only tied together through the dropped one come apart" {
   tree.add_group(['a', 'd'])
   tree.add_group(['c', 'd'])
   expect tree.outline() == "[a d c]"
+}
+
+test "a drop can rearrange the other items" {
+  var tree = tree_of("adbc", "ab bc")
+  expect tree.ordering() == ['a', 'b', 'c', 'd'] and tree.count() == 4
+  tree.drop_item('b')
+  expect tree.ordering() == ['a', 'd', 'c'] and tree.count() == 6
+  tree.add_group(['a', 'c'])
+  expect listing(tree) == ["1 - [a]", "2 - [c]", "3 - [a, c]"]
+  expect tree.ordering() == ['a', 'c', 'd'] and tree.count() == 4
+}
+
+test "grouping a dropped item's old neighbors doesn't always restore the tie" {
+  var tree = tree_of("abxcde", "abx xcd")
+  expect tree.count() == 16
+  tree.drop_item('x')
+  expect tree.count() == 24
+
+  var neighbors = copy tree
+  neighbors.add_group(['b', 'c'])
+  expect neighbors.count() == 4
+
+  tree.add_group(['a', 'b', 'c', 'd'])
+  expect tree.count() == 16 and tree.outline() == "(((a b) (c d)) e)"
+}
+
+test "a drop can make room for a group that was refused" {
+  var tree = tree_of("abcde", "ab bc cd")
+  expect tree.add_group(['a', 'd']) fails :conflict
+  expect numbers(tree.clash_with(['a', 'd'])) == [1, 2, 3]
+  tree.drop_item('b')
+  expect tree.clash_with(['a', 'd']).is_empty() and tree.to_give_up_for(['a', 'd']).is_empty()
+  tree.add_group(['a', 'd'])
+  expect listing(tree) == ["1 - [a]", "2 - [c]", "3 - [c, d]", "4 - [a, d]"]
+  expect tree.outline() == "([a d c] e)" and tree.count() == 4
+}
+
+// A group's members are kept as bits, 64 to a word.
+test "groups keep their members when a drop moves them from one word to another" {
+  var tree = PqTree<Int>.new(items_below(130))
+  tree.add_group([63, 64, 65])
+  tree.add_group([127, 128, 129])
+  tree.drop_item(64)
+  tree.drop_item(0)
+  expect listing(tree) == ["1 - [63, 65]", "2 - [127, 128, 129]"]
+  tree.add_group([65, 127])
+  expect numbers(tree.groups()) == [1, 2, 3]
+  expect numbers(tree.clash_with([65, 1])) == [1, 3]
+  expect numbers(tree.to_give_up_for([65, 1])) == [3]
+}
+
+test "a group that drops have emptied can be removed by its name, which is then free" {
+  var tree = tree_of("abc", "")
+  expect tree.add_named_group("x", ['a', 'b']) == 1
+  tree.drop_item('a')
+  tree.drop_item('b')
+  tree.remove_named_group("x")
+  expect tree.add_named_group("x", ['c']) == 2
+  expect listing(tree) == ["2 x [c]"] and tree.outline() == "c" and tree.count() == 1
 }

@@ -49,3 +49,19 @@ test "an item needn't be printable, ordered or public" {
   tree.add_group([chapters[2], chapters[0]])
   expect tree.ordering() == [chapters[0], chapters[2], chapters[1]]
 }
+
+data Spine { title: Text, volume: Int }
+
+Spine is Shown {
+  fn text(self) -> Text { @title }
+}
+
+test "items that print alike look alike in an outline, but are still different items" {
+  emma_1 = Spine { title: "Emma", volume: 1 }
+  emma_2 = Spine { title: "Emma", volume: 2 }
+  dune_1 = Spine { title: "Dune", volume: 1 }
+  var shelf = PqTree<Spine>.new([emma_1, emma_2, dune_1])
+  shelf.add_group([emma_1, dune_1])
+  expect shelf.outline() == "((Emma Dune) Emma)" and shelf.count() == 4
+  expect shelf.ordering() == [emma_1, dune_1, emma_2]
+}
