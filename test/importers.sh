@@ -2,19 +2,7 @@
 # An importer's release checks the package's generic code again, for its own items and just the calls
 # that it makes, and without proofs/found/. So what passes here in the package may not pass there.
 set -e
-package=$PWD
-project=$(mktemp -d)
-trap 'rm -rf "$project"' EXIT
-cd "$project"
-stet new . tool empty
-stet add "$package" local/pqtree
-
-# Releases the program on standard input, with no proofs left over from the one before.
-release() {
-  cat > src/main.stet
-  rm -rf proofs
-  stet release || { cat src/main.stet; exit 1; }
-}
+. test/support/importer.sh
 
 # Each call can be released, with each kind of item.
 for items in '[1, 2]' "['a', 'b']" '[Seat { row: "A", number: 1 }, Seat { row: "A", number: 2 }]'; do

@@ -1,19 +1,7 @@
 #!/bin/sh
 # Like importers.sh, for standing groups and drops. Together they'd take over a minute.
 set -e
-package=$PWD
-project=$(mktemp -d)
-trap 'rm -rf "$project"' EXIT
-cd "$project"
-stet new . tool empty
-stet add "$package" local/pqtree
-
-# Releases the program on standard input, with no proofs left over from the one before.
-release() {
-  cat > src/main.stet
-  rm -rf proofs
-  stet release || { cat src/main.stet; exit 1; }
-}
+. test/support/importer.sh
 
 # Each call can be released, with each kind of item.
 for call in '_ = tree.groups()' '_ = tree.clash_with(items)' '_ = tree.to_give_up_for(items)' \

@@ -1,14 +1,9 @@
 #!/bin/sh
 # Follows README.md as a new user would: adds the package to a new project, and releases the example.
 set -e
-package=$PWD
-project=$(mktemp -d)
-trap 'rm -rf "$project"' EXIT
-cd "$project"
-stet new . tool empty
-stet add "$package" local/pqtree
-sed -n '/^```stet$/,/^```$/p' "$package/README.md" | grep -v '^```' > src/main.stet
-stet release
+. test/support/importer.sh
+
+sed -n '/^```stet$/,/^```$/p' "$package/README.md" | grep -v '^```' | release
 
 out/main > printed
 diff - printed <<END
