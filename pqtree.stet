@@ -14,7 +14,7 @@ import ./obstacles
 import ./outline { outline_of }
 import ./rank
 import ./replay
-import ./roster as rosters { Entry, Roster, are_struck, is_struck }
+import ./roster as rosters { Entry, Roster, are_struck, have_members_below, is_below, is_struck }
 
 part terms
 part proofs/pqtree, proofs/shape, proofs/sameness, proofs/standing, proofs/asking, proofs/dropping
@@ -23,11 +23,12 @@ part proofs/pqtree, proofs/shape, proofs/sameness, proofs/standing, proofs/askin
 pub type PqTree<T: Key + Copy + Owned> { items: Set<T>, root: Node?, roster: Roster }
   // The leaves have each item's number once.
   claim match @root {
-    some(root) => is_permutation(items_in(root), range_list(0, @items.size))
+    some(root) => replay.spans(root, @items.size)
     none => @items.size == 0
   }
   // The tree keeps the standing groups together, and requires nothing else.
   claim if @root is some(root) { replay.is_tree_of(root, @roster.entries, @items.size) }
+  // Each member of a standing group is one of the items.
   claim have_members_below(@roster.entries, @items.size)
 
 // The item at this position in the list is equal to an earlier one.

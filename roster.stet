@@ -75,6 +75,8 @@ fn strike(members: BitSet, dropped: Size) -> BitSet {
   left
 }
 
+// The claims here and in pqtree.stet are written in terms of these definitions.
+
 pub spec fn Roster.has_added(self, before: Roster, name: Str?, members: BitSet) -> Bool {
   @next_number() == before.next_number() + 1
     and @entries.last() is some(added)
@@ -88,6 +90,18 @@ pub spec fn are_rising(entries: [Entry]) -> Bool {
   every j in 0..entries.size {
     every i in 0..j { entries[i].number < entries[j].number }
   }
+}
+
+pub spec fn is_below(members: BitSet, end: Int) -> Bool {
+  every number: Int {
+    if members.has(number) { 0 <= number < end }
+  }
+}
+
+pub spec fn have_members_below(entries: [Entry], end: Int) -> Bool {
+  opaque
+
+  every entry in entries { is_below(entry.members, end) }
 }
 
 // The number that an item had before another was dropped.

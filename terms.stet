@@ -250,3 +250,28 @@ spec fn members_in<T: Key + Copy + Owned>(members: BitSet, items: Set<T>) -> [T]
 
   items_named(range_list(0, items.size).filter(number => members.has(number)), items.keys())
 }
+
+// The set has the numbers of just those items that are in the group.
+spec fn stands_for<T: Key + Copy + Owned>(members: BitSet, group: [T], items: Set<T>) -> Bool {
+  every number in 0..items.size { members.has(number) == group.has(items.keys()[number]) }
+}
+
+// The tree keeps this group together, and requires nothing else.
+spec fn is_base_for<T: Key + Copy + Owned>(base: Node, group: [T], items: Set<T>) -> Bool {
+  opaque
+
+  items.size > 0 and any members: BitSet {
+    stands_for(members, group, items) and replay.keeps_only(base, members, items.size)
+  }
+}
+
+// The shape is the node, with each number replaced by its item.
+spec fn depicts<T: Equal + Owned>(shape: Shape<T>, tree: Node, items: [T]) -> Bool {
+  match shape {
+    :item(item) => tree is :item(number) and number < items.size and identical(item, items[number])
+    :any_order(shapes) | :reversible(shapes) => tree is :branch(branch)
+      and (shape is :any_order(_)) == (branch.kind is :any_order)
+      and shapes.size == branch.children.size
+      and every at in 0..shapes.size { depicts(shapes[at], branch.children[at], items) }
+  }
+}

@@ -26,15 +26,6 @@ proof fn ordering_keeps_the_same<T: Key + Copy + Owned>(layout: Layout, items: S
   replay.only_the_order_matters(layout_of(ordering, items.keys()), layout, numbers, items.size)
 }
 
-// The tree keeps this group together, and requires nothing else.
-spec fn is_base_for<T: Key + Copy + Owned>(base: Node, group: [T], items: Set<T>) -> Bool {
-  opaque
-
-  items.size > 0 and any members: BitSet {
-    stands_for(members, group, items) and replay.keeps_only(base, members, items.size)
-  }
-}
-
 proof fn fits_by_members<T: Key + Copy + Owned>(
   items: Set<T>,
   group: [T],

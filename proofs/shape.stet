@@ -2,17 +2,6 @@
 
 part of pqtree
 
-// The shape is the node, with each number replaced by its item.
-spec fn depicts<T: Equal + Owned>(shape: Shape<T>, tree: Node, items: [T]) -> Bool {
-  match shape {
-    :item(item) => tree is :item(number) and number < items.size and identical(item, items[number])
-    :any_order(shapes) | :reversible(shapes) => tree is :branch(branch)
-      and (shape is :any_order(_)) == (branch.kind is :any_order)
-      and shapes.size == branch.children.size
-      and every at in 0..shapes.size { depicts(shapes[at], branch.children[at], items) }
-  }
-}
-
 proof fn leaves_of_children<T: Equal + Owned>(shapes: [Shape<T>], nodes: [Node], items: [T]) {
   require shapes.size == nodes.size
   require every at in 0..shapes.size { names(shapes[at].leaves(), items_in(nodes[at]), items) }

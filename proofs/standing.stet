@@ -2,23 +2,6 @@
 
 part of pqtree
 
-// The set has the numbers of just those items that are in the group.
-spec fn stands_for<T: Key + Copy + Owned>(members: BitSet, group: [T], items: Set<T>) -> Bool {
-  every number in 0..items.size { members.has(number) == group.has(items.keys()[number]) }
-}
-
-spec fn is_below(members: BitSet, end: Int) -> Bool {
-  every number: Int {
-    if members.has(number) { 0 <= number < end }
-  }
-}
-
-spec fn have_members_below(entries: [Entry], end: Int) -> Bool {
-  opaque
-
-  every entry in entries { is_below(entry.members, end) }
-}
-
 proof fn orderings_have_no_ties<T: Key + Copy>(items: [T], item_count: Size) {
   require items.all_distinct(item => item), items.size == item_count
   claim every ordering: List<T> {
