@@ -84,25 +84,17 @@ Refusal is Shown {
 // name. The order in `group` doesn't matter, and nor does naming an item twice. A refusal leaves
 // the tree as it was.
 pub fn PqTree.add_group(edit self, group: [T]) fails Refusal {
-  spec is_known = every item in group { (old self).item_list().has(item) }
+  // A group of known items is refused only if every ordering that's left would split it.
+  claim match (old self).first_unknown(group) {
+    some(first) => fails :unknown_item(position) and position == first
+    none => if (old self).has_room_for(group) { succeeds } else { fails :conflict }
+  }
 
   // An accepted group rules out the orderings that split it, and no others.
   claim if succeeds {
     every ordering: List<T> {
       @allows(ordering) == ((old self).allows(ordering) and is_contiguous(group, ordering))
     }
-  }
-
-  // A group of known items is refused only if every ordering that's left would split it.
-  claim (fails :unknown_item(_)) == not is_known
-  claim if fails :conflict {
-    every ordering: List<T> {
-      not ((old self).allows(ordering) and is_contiguous(group, ordering))
-    }
-  }
-
-  claim if fails :unknown_item(position) {
-    group.find_where(item => not @item_list().has(item)) == some(position)
   }
 
   claim if succeeds { @has_added(old self, none, group) }
@@ -126,12 +118,13 @@ NameInUse is Shown {
 pub fn PqTree.add_named_group(edit self, name: Str, group: [T]) -> ignorable Int
     fails NameInUse | Refusal {
   spec is_in_use = any other in (old self).standing() { other.name == name }
-  spec unknown = group.find_where(item => not (old self).item_list().has(item))
 
   claim (fails NameInUse) == is_in_use
-  claim (fails Refusal.unknown_item(_)) == (not is_in_use and unknown is not none)
-  claim if fails Refusal.unknown_item(position) { unknown == some(position) }
-  claim succeeds == (not is_in_use and unknown is none and (old self).has_room_for(group))
+  claim is_in_use or match (old self).first_unknown(group) {
+    some(first) => fails Refusal.unknown_item(position) and position == first
+    none => if (old self).has_room_for(group) { succeeds } else { fails Refusal.conflict }
+  }
+
   claim if succeeds {
     result == (old self).next_number() and @has_added(old self, name, group)
   }
@@ -145,11 +138,11 @@ pub fn PqTree.add_named_group(edit self, name: Str, group: [T]) -> ignorable Int
 }
 
 fn PqTree.add(edit self, name: Str?, group: [T]) -> Int fails Refusal {
-  spec unknown = group.find_where(item => not (old self).item_list().has(item))
+  claim match (old self).first_unknown(group) {
+    some(first) => fails :unknown_item(position) and position == first
+    none => if (old self).has_room_for(group) { succeeds } else { fails :conflict }
+  }
 
-  claim (fails :unknown_item(_)) == (unknown is not none)
-  claim if fails :unknown_item(position) { unknown == some(position) }
-  claim if fails :conflict { not (old self).has_room_for(group) }
   claim if fails { identical(self, old self) }
   claim if succeeds {
     result == (old self).next_number() and @has_added(old self, name, group)
@@ -161,13 +154,12 @@ fn PqTree.add(edit self, name: Str?, group: [T]) -> Int fails Refusal {
     }
   }
 
-  claim if succeeds { (old self).has_room_for(group) } by { allows_an_ordering(self) }
-
   members = @members_of(group)
   proof contiguous_by_number(@items, group, members)
   spec offered = members
   number = @admit(name, members) else fail :conflict
   proof entry_is_listed(self, old self, name, group, offered)
+  proof allows_an_ordering(self)
   number
 }
 
@@ -203,10 +195,11 @@ fn PqTree.admit(edit self, name: Str?, take members: BitSet) -> Int? {
 
 // Returns the numbers of the group's items.
 fn PqTree.members_of(self, group: [T]) -> BitSet fails Refusal {
-  spec unknown = group.find_where(item => not @item_list().has(item))
+  claim match @first_unknown(group) {
+    some(first) => fails :unknown_item(position) and position == first
+    none => succeeds
+  }
 
-  claim succeeds == (unknown is none) and not (fails :conflict)
-  claim if fails :unknown_item(position) { unknown == some(position) }
   claim if succeeds {
     stands_for(result, group, @items) and is_below(result, @items.size)
   }
@@ -359,10 +352,11 @@ fn PqTree.drop_at(edit self, dropped: Size, item: T) {
 // such clashes, it's the one whose highest number is lowest, then its next highest, and so on. The
 // list is empty if the group fits, and the only failure is `:unknown_item`.
 pub fn PqTree.clash_with(self, group: [T]) -> List<StandingGroup<T>> fails Refusal {
-  spec unknown = group.find_where(item => not @item_list().has(item))
+  claim match @first_unknown(group) {
+    some(first) => fails :unknown_item(position) and position == first
+    none => succeeds
+  }
 
-  claim succeeds == (unknown is none)
-  claim if fails { fails :unknown_item(position) and unknown == some(position) }
   claim if succeeds { @lists(result) and result.is_empty() == @has_room_for(group) }
 
   // The clash is real, and needs each of its groups.
@@ -400,10 +394,11 @@ pub fn PqTree.clash_with(self, group: [T]) -> List<StandingGroup<T>> fails Refus
 // groups take priority: each is kept if it fits with this group and with those kept before it. The
 // list is empty if the group fits already, and the only failure is `:unknown_item`.
 pub fn PqTree.to_give_up_for(self, group: [T]) -> List<StandingGroup<T>> fails Refusal {
-  spec unknown = group.find_where(item => not @item_list().has(item))
+  claim match @first_unknown(group) {
+    some(first) => fails :unknown_item(position) and position == first
+    none => succeeds
+  }
 
-  claim succeeds == (unknown is none)
-  claim if fails { fails :unknown_item(position) and unknown == some(position) }
   claim if succeeds { @lists(result) and result.is_empty() == @has_room_for(group) }
 
   // The groups that are kept all fit, and none of the rest fits with those kept before it.
@@ -433,10 +428,11 @@ pub fn PqTree.to_give_up_for(self, group: [T]) -> List<StandingGroup<T>> fails R
 
 // Returns the tree that keeps just this group together, or none if the group would be accepted.
 fn PqTree.base_if_refused(self, group: [T]) -> Node? fails Refusal {
-  spec unknown = group.find_where(item => not @item_list().has(item))
+  claim match @first_unknown(group) {
+    some(first) => fails :unknown_item(position) and position == first
+    none => succeeds
+  }
 
-  claim succeeds == (unknown is none)
-  claim if fails { fails :unknown_item(position) and unknown == some(position) }
   claim if succeeds { (result is none) == @has_room_for(group) }
   claim if succeeds and result is some(base) {
     is_base_for(base, group, @items)

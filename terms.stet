@@ -25,6 +25,11 @@ pub spec fn is_contiguous<T: Equal + Exact>(group: [T], ordering: [T]) -> Bool {
 // The user's list: the items that `new` was given, in that order, less any that have been dropped.
 pub spec fn PqTree.item_list(self) -> [T] { @items.keys() }
 
+// The position in the group of the first item that the tree lacks, or none if it has them all.
+pub spec fn PqTree.first_unknown(self, group: [T]) -> Int? {
+  group.find_where(item => not @item_list().has(item))
+}
+
 // Some ordering that the tree allows keeps this group together.
 pub spec fn PqTree.has_room_for(self, group: [T]) -> Bool {
   any ordering: List<T> { @allows(ordering) and is_contiguous(group, ordering) }
