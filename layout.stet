@@ -2,7 +2,7 @@
 
 part proofs/layout
 
-// Says where each item is, by its number. Only the order of the places matters.
+// Gives each item a place, which is `places[position]`. Only the order of the places matters.
 pub spec data Layout { places: List<Int> }
 
 // Many facts hold in both directions, so they take a `way`. If it's false, the layout is read from
@@ -49,8 +49,8 @@ pub spec fn Layout.leads(self, item: Int, xs: [Int], from: Int) -> Bool {
   }
 }
 
-// Where the layout first departs from xs, it has a higher number. So it doesn't come before xs in
-// dictionary order.
+// Where the layout first departs from xs, it has an item from later in the user's list. So it
+// doesn't come before xs in dictionary order.
 pub spec fn Layout.is_no_earlier(self, xs: [Int]) -> Bool {
   every next in 0..xs.size {
     every at in 0..next {

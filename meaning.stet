@@ -7,7 +7,7 @@ part proofs/meaning, proofs/dictionary, proofs/flipping, proofs/uniqueness
 
 pub spec fn items_in(tree: Node) -> [Int] {
   match tree {
-    :item(number) => [Int(number)]
+    :item(position) => [Int(position)]
     :branch(branch) => items_of(branch.children)
   }
 }
@@ -16,7 +16,7 @@ pub spec fn items_of(nodes: [Node]) -> [Int] { nodes.flat_map(child => items_in(
 
 pub spec fn first_in(tree: Node) -> Int {
   match tree {
-    :item(number) => number
+    :item(position) => position
     :branch(branch) => first_in(branch.children[0])
   }
 }
@@ -32,7 +32,7 @@ pub spec fn is_lowest_first(kind: Kind, nodes: [Node]) -> Bool {
 }
 
 pub spec fn has_items_below(tree: Node, end: Int) -> Bool {
-  every number in items_in(tree) { number < end }
+  every position in items_in(tree) { position < end }
 }
 
 // Whether the tree allows its items to be where the layout puts them.

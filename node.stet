@@ -1,4 +1,7 @@
-// The tree itself. It knows each item only by its number, which is its position in the user's list.
+// The tree itself. It knows each item only by its position in the user's list, counting from 0.
+//
+// Throughout the package, an item has a *position* in a list and a *place* in a layout, a group has
+// a *number*, and an ordering has an *index*.
 
 import ./meaning { first_in, is_join, is_lowest_first }
 
@@ -18,7 +21,7 @@ pub type Branch { pub readonly kind: Kind, pub readonly children: List<Node>, fi
 
 // Puts some nodes under one branch, or returns the node itself if there's only one.
 //
-// Of the orders that the branch allows, it stores the one with the lowest numbers first. So the
+// Of the orders that the branch allows, it stores the one with the lowest positions first. So the
 // tree reads as close to the user's own order as it can, whichever way the groups arrived.
 pub fn join(kind: Kind, take children: List<Node>) -> Node {
   require children.size > 0
@@ -45,7 +48,7 @@ fn Node.first_item(self) -> Size {
   claim result == first_in(self)
 
   match self {
-    :item(number) => number
+    :item(position) => position
     :branch(branch) => branch.first_item
   }
 }

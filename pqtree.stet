@@ -21,7 +21,7 @@ part proofs/pqtree, proofs/shape, proofs/sameness, proofs/standing, proofs/askin
 
 // There's no root if there are no items.
 pub type PqTree<T: Key + Copy + Owned> { items: Set<T>, root: Node?, roster: Roster }
-  // The leaves have each item's number once.
+  // The leaves have each item's position once.
   claim match @root {
     some(root) => replay.spans(root, @items.size)
     none => @items.size == 0
@@ -155,7 +155,7 @@ fn PqTree.add(edit self, name: Str?, group: [T]) -> Int fails Refusal {
   }
 
   members = @members_of(group)
-  proof contiguous_by_number(@items, group, members)
+  proof contiguous_by_position(@items, group, members)
   spec offered = members
   number = @admit(name, members) else fail :conflict
   proof entry_is_listed(self, old self, name, group, offered)
@@ -166,7 +166,7 @@ fn PqTree.add(edit self, name: Str?, group: [T]) -> Int fails Refusal {
 // Returns the new group's number, or none if it doesn't fit.
 //
 // An importer's release proves again, for its own type of item, the claims of whatever changes a
-// field. So keep these ones few, and about the items' numbers alone.
+// field. So keep these ones few, and about the items' positions alone.
 fn PqTree.admit(edit self, name: Str?, take members: BitSet) -> Int? {
   proved require is_below(members, @items.size)
   claim identical(@items, old @items) and (@root is none) == (old @root is none)
@@ -193,7 +193,7 @@ fn PqTree.admit(edit self, name: Str?, take members: BitSet) -> Int? {
   @roster.add(name, members)
 }
 
-// Returns the numbers of the group's items.
+// Returns the positions that the group's items have in the user's list.
 fn PqTree.members_of(self, group: [T]) -> BitSet fails Refusal {
   claim match @first_unknown(group) {
     some(first) => fails :unknown_item(position) and position == first
@@ -205,11 +205,11 @@ fn PqTree.members_of(self, group: [T]) -> BitSet fails Refusal {
   }
 
   var members = BitSet.new()
-  for position, item in group {
-    invariant stands_for(members, group[..position], @items) and is_below(members, @items.size)
+  for at, item in group {
+    invariant stands_for(members, group[..at], @items) and is_below(members, @items.size)
 
-    number = @items.position(item) else fail :unknown_item(position)
-    members.add(number)
+    position = @items.position(item) else fail :unknown_item(at)
+    members.add(position)
   }
 
   members
@@ -248,9 +248,9 @@ fn PqTree.group_of(self, entry: Entry) -> StandingGroup<T> {
   proved require is_below(entry.members, @items.size)
   claim result == listed(entry, @items)
 
-  numbers = entry.members.list()
-  members: List<T> = numbers.map(number => @item_at(number))
-  proof sorted_members(numbers, entry.members, @items.size)
+  positions = entry.members.list()
+  members: List<T> = positions.map(position => @item_at(position))
+  proof sorted_members(positions, entry.members, @items.size)
   StandingGroup { number: entry.number, name: entry.name, members }
 }
 
@@ -386,7 +386,7 @@ pub fn PqTree.clash_with(self, group: [T]) -> List<StandingGroup<T>> fails Refus
 
   base = @base_if_refused(group) else return []
   entries = obstacles.clash(base, @roster.entries, @items.size)
-  proof clash_by_number(self, group, base, entries)
+  proof clash_by_position(self, group, base, entries)
   @list(entries)
 }
 
@@ -422,7 +422,7 @@ pub fn PqTree.to_give_up_for(self, group: [T]) -> List<StandingGroup<T>> fails R
   proof allows_what_stands(self)
   base = @base_if_refused(group) else return []
   entries = obstacles.misfits(base, @roster.entries, @items.size)
-  proof misfits_by_number(self, group, base, entries)
+  proof misfits_by_position(self, group, base, entries)
   @list(entries)
 }
 
@@ -441,7 +441,7 @@ fn PqTree.base_if_refused(self, group: [T]) -> Node? fails Refusal {
   }
 
   members = @members_of(group)
-  proof room_by_number(self, group, members)
+  proof room_by_position(self, group, members)
   if replay.narrow(try @root, members, @items.size) is not none { return none }
   replay.tree_of_one(members, @items.size)
 }
@@ -478,19 +478,19 @@ pub fn PqTree.ordering_at(self, index: Int) -> List<T>? {
   claim if index == 0 { result is some(found) and found == @stored_ordering() }
 
   if index < 0 { return none }
-  var numbers = List<Size>()
-  rest = if @root is some(root) { rank.spell(root, index, edit numbers) } else { index }
+  var positions = List<Size>()
+  rest = if @root is some(root) { rank.spell(root, index, edit positions) } else { index }
   if rest > 0 { return none }
-  ordering: List<T> = numbers.map(number => @item_at(number))
-  proof spelled_ordering(self, numbers, ordering, index)
+  ordering: List<T> = positions.map(position => @item_at(position))
+  proof spelled_ordering(self, positions, ordering, index)
   ordering
 }
 
 // The claims rule out this panic. It's written out because an importer's release has to prove each
 // guard in generic code again, and refuses the whole program if it can't.
-fn PqTree.item_at(self, number: Size) -> read T {
-  if number >= @items.size { panic("a leaf has an item's number") }
-  @items.key_at(number)
+fn PqTree.item_at(self, position: Size) -> read T {
+  if position >= @items.size { panic("a leaf has an item's position") }
+  @items.key_at(position)
 }
 
 // Lists each ordering that the tree allows once, starting with `ordering()`. They're made one at a
@@ -558,7 +558,7 @@ fn PqTree.shape_of(self, subtree: Node) -> Shape<T> {
   claim depicts(result, subtree, @item_list())
 
   match subtree {
-    :item(number) => :item(@item_at(number))
+    :item(position) => :item(@item_at(position))
     :branch(branch) => {
       var children = List<Shape<T>>()
       children.reserve(branch.children.size)

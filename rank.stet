@@ -44,8 +44,8 @@ pub fn spell(tree: Node, index: Index, edit out: List<Size>) -> Index {
 
   spec start = out.size
   match tree {
-    :item(number) => {
-      out.push(number)
+    :item(position) => {
+      out.push(position)
       index
     }
     :branch(branch) => {
@@ -137,11 +137,11 @@ spec fn factorial(n: Int) -> Int {
   if n <= 0 { 1 } else { n * factorial(n - 1) }
 }
 
-// The numbers are the tree's items. They're in a layout's order exactly if the tree allows that
-// layout, and the index's low digits are the layout's rank.
-pub spec fn spells(numbers: [Int], tree: Node, index: Int) -> Bool {
-  is_permutation(numbers, items_in(tree)) and every layout: Layout {
-    layout.is_ascending(numbers)
+// These are the positions of the tree's items. They're in a layout's order exactly if the tree
+// allows that layout, and the index's low digits are the layout's rank.
+pub spec fn spells(positions: [Int], tree: Node, index: Int) -> Bool {
+  is_permutation(positions, items_in(tree)) and every layout: Layout {
+    layout.is_ascending(positions)
       == (fits(tree, layout) and index % count_in(tree) == rank_in(tree, layout))
   }
 }

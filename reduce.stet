@@ -17,7 +17,7 @@ type Group = ProofOnly<List<Bool>>
 type Cover = outside | inside | mixed(List<Cover>)
 
 // Returns the tree that allows just those orderings of `root` in which the group is contiguous, or
-// none if there aren't any. `group` says of each item's number whether it's a member.
+// none if there aren't any. `group` says of each item's position whether it's a member.
 pub fn reduce(root: Node, group: [Bool]) -> Node? {
   proved require has_items_below(root, group.size)
   claim match result {
@@ -37,7 +37,7 @@ fn survey(tree: Node, group: [Bool]) -> Cover {
   claim describes(result, tree, group)
 
   match tree {
-    :item(number) => if group[number] { :inside } else { :outside }
+    :item(position) => if group[position] { :inside } else { :outside }
     :branch(branch) => {
       // With `map`, this proof only just passes here, and fails when an importer repeats it.
       var covers = List<Cover>()

@@ -18,7 +18,7 @@ pub fn free_tree(item_count: Size) -> Node? {
   }
 
   if item_count == 0 { return none }
-  leaves = List.filled_by(item_count, number => Node.item(number))
+  leaves = List.filled_by(item_count, position => Node.item(position))
   proof leaves_allow_anything(leaves, item_count)
   join(:any_order, leaves)
 }
@@ -38,7 +38,7 @@ pub fn narrow(root: Node, members: BitSet, item_count: Size) -> Node? {
       == (fits(root, layout) and keeps(layout, members, item_count))
   }
 
-  flags = List.filled_by(item_count, number => members.has(number))
+  flags = List.filled_by(item_count, position => members.has(position))
   proof flags_stand_for_members(items_in(root), flags, members, item_count)
   reduce(root, flags)
 }
@@ -92,7 +92,7 @@ pub fn tree_of_all(entries: [Entry], item_count: Size) -> Node? {
 
 // The claims above are written in terms of these definitions.
 
-// The leaves have each item's number once.
+// The leaves have each item's position once.
 pub spec fn spans(root: Node, item_count: Size) -> Bool {
   is_permutation(items_in(root), range_list(0, item_count))
 }
@@ -108,8 +108,8 @@ pub spec fn has_no_ties(layout: Layout, item_count: Size) -> Bool {
 pub spec fn keeps(layout: Layout, members: BitSet, item_count: Size) -> Bool {
   opaque
 
-  numbers = range_list(0, item_count)
-  layout.keeps_together(numbers, numbers.map(number => members.has(number)))
+  positions = range_list(0, item_count)
+  layout.keeps_together(positions, positions.map(position => members.has(position)))
 }
 
 pub spec fn keeps_all(layout: Layout, entries: [Entry], item_count: Size) -> Bool {

@@ -63,13 +63,17 @@ fn strike(members: BitSet, dropped: Size) -> BitSet {
   claim is_struck(result, members, dropped)
 
   var left = BitSet.new()
-  numbers = members.list()
-  for at, number in numbers {
+  positions = members.list()
+  for at, position in positions {
     invariant every kept: Int {
-      left.has(kept) == any done in numbers[..at] { done == former(kept, dropped) }
+      left.has(kept) == any done in positions[..at] { done == former(kept, dropped) }
     }
 
-    if number < dropped { left.add(number) } else if number > dropped { left.add(number - 1) }
+    if position < dropped {
+      left.add(position)
+    } else if position > dropped {
+      left.add(position - 1)
+    }
   }
 
   left
@@ -93,8 +97,8 @@ pub spec fn are_rising(entries: [Entry]) -> Bool {
 }
 
 pub spec fn is_below(members: BitSet, end: Int) -> Bool {
-  every number: Int {
-    if members.has(number) { 0 <= number < end }
+  every position: Int {
+    if members.has(position) { 0 <= position < end }
   }
 }
 
@@ -104,14 +108,14 @@ pub spec fn have_members_below(entries: [Entry], end: Int) -> Bool {
   every entry in entries { is_below(entry.members, end) }
 }
 
-// The number that an item had before another was dropped.
-pub spec fn former(number: Int, dropped: Int) -> Int {
-  if number < dropped { number } else { number + 1 }
+// The position that an item had before another was dropped.
+pub spec fn former(position: Int, dropped: Int) -> Int {
+  if position < dropped { position } else { position + 1 }
 }
 
 pub spec fn is_struck(left: BitSet, members: BitSet, dropped: Int) -> Bool {
-  every number: Int {
-    left.has(number) == (number < Int.max_value() and members.has(former(number, dropped)))
+  every position: Int {
+    left.has(position) == (position < Int.max_value() and members.has(former(position, dropped)))
   }
 }
 

@@ -36,7 +36,7 @@ pub spec fn PqTree.has_room_for(self, group: [T]) -> Bool {
 }
 
 // How many orderings the tree allows. The claims on `ordering_at` and `index_of` show that, since
-// they pair those orderings one to one with the numbers below this.
+// they pair those orderings one to one with the indexes below this.
 pub spec fn PqTree.exact_count(self) -> Int {
   if @root is some(root) { rank.count_in(root) } else { 1 }
 }
@@ -231,9 +231,9 @@ spec fn PqTree.stored_ordering(self) -> [T] {
   items_named(items_in(root), @item_list())
 }
 
-spec fn items_named<T: Exact>(numbers: [Int], items: [T]) -> [T] {
+spec fn items_named<T: Exact>(positions: [Int], items: [T]) -> [T] {
   first = items.first() else return []
-  numbers.map(number => items.get(number) else first)
+  positions.map(position => items.get(position) else first)
 }
 
 spec fn listing_of<T: Key + Copy + Owned>(entries: [Entry], items: Set<T>) -> [StandingGroup<T>] {
@@ -253,12 +253,12 @@ spec fn members_in<T: Key + Copy + Owned>(members: BitSet, items: Set<T>) -> [T]
 
   claim result.size <= items.size and every item in result { items.keys().has(item) }
 
-  items_named(range_list(0, items.size).filter(number => members.has(number)), items.keys())
+  items_named(range_list(0, items.size).filter(position => members.has(position)), items.keys())
 }
 
-// The set has the numbers of just those items that are in the group.
+// The set has the positions of just those items that are in the group.
 spec fn stands_for<T: Key + Copy + Owned>(members: BitSet, group: [T], items: Set<T>) -> Bool {
-  every number in 0..items.size { members.has(number) == group.has(items.keys()[number]) }
+  every position in 0..items.size { members.has(position) == group.has(items.keys()[position]) }
 }
 
 // The tree keeps this group together, and requires nothing else.
@@ -270,10 +270,11 @@ spec fn is_base_for<T: Key + Copy + Owned>(base: Node, group: [T], items: Set<T>
   }
 }
 
-// The shape is the node, with each number replaced by its item.
+// The shape is the node, with each position replaced by its item.
 spec fn depicts<T: Equal + Owned>(shape: Shape<T>, tree: Node, items: [T]) -> Bool {
   match shape {
-    :item(item) => tree is :item(number) and number < items.size and identical(item, items[number])
+    :item(item) =>
+      tree is :item(position) and position < items.size and identical(item, items[position])
     :any_order(shapes) | :reversible(shapes) => tree is :branch(branch)
       and (shape is :any_order(_)) == (branch.kind is :any_order)
       and shapes.size == branch.children.size

@@ -19,11 +19,11 @@ proof fn ordering_keeps_the_same<T: Key + Copy + Owned>(layout: Layout, items: S
       == replay.keeps(layout, members, items.size)
   }
 
-  numbers = replay.by_place(layout, items.size)
+  positions = replay.by_place(layout, items.size)
   replay.sorted_places_ascend(layout, items.size)
-  named_items_permute(ordering, numbers, items.keys())
-  only_its_layout_ascends(ordering, ordering, numbers, items.keys())
-  replay.only_the_order_matters(layout_of(ordering, items.keys()), layout, numbers, items.size)
+  named_items_permute(ordering, positions, items.keys())
+  only_its_layout_ascends(ordering, ordering, positions, items.keys())
+  replay.only_the_order_matters(layout_of(ordering, items.keys()), layout, positions, items.size)
 }
 
 proof fn fits_by_members<T: Key + Copy + Owned>(
@@ -40,8 +40,8 @@ proof fn fits_by_members<T: Key + Copy + Owned>(
   }
 
   orderings_have_no_ties(items.keys(), items.size)
-  contiguous_by_number(items, group, members)
-  satisfied_by_number(items, entries)
+  contiguous_by_position(items, group, members)
+  satisfied_by_position(items, entries)
   prove every layout: Layout {
     if replay.has_no_ties(layout, items.size)
         and replay.keeps(layout, members, items.size)
@@ -53,7 +53,7 @@ proof fn fits_by_members<T: Key + Copy + Owned>(
   }
 }
 
-proof fn fits_by_number<T: Key + Copy + Owned>(
+proof fn fits_by_position<T: Key + Copy + Owned>(
   items: Set<T>,
   group: [T],
   base: Node,
@@ -72,7 +72,7 @@ proof fn fits_by_number<T: Key + Copy + Owned>(
   }
 }
 
-proof fn room_by_number<T: Key + Copy + Owned>(tree: PqTree<T>, group: [T], members: BitSet) {
+proof fn room_by_position<T: Key + Copy + Owned>(tree: PqTree<T>, group: [T], members: BitSet) {
   require stands_for(members, group, tree.items)
   claim tree.has_room_for(group)
     == if tree.root is some(root) {
@@ -148,7 +148,7 @@ proof fn the_others_fit<T: Equal + Owned>(
   }
 }
 
-proof fn clash_by_number<T: Key + Copy + Owned>(
+proof fn clash_by_position<T: Key + Copy + Owned>(
   tree: PqTree<T>,
   group: [T],
   base: Node,
@@ -172,7 +172,7 @@ proof fn clash_by_number<T: Key + Copy + Owned>(
     listing_keeps_numbers(tree.items, tree.roster.entries, number)
     listing_keeps_numbers(tree.items, entries, number)
     prove listing_of(others, tree.items) == below(tree.standing(), number) + above(clash, number)
-    fits_by_number(tree.items, group, base, others)
+    fits_by_position(tree.items, group, base, others)
     the_others_fit(group, clash, tree.standing(), number, tree.item_list())
   }
 
@@ -180,10 +180,10 @@ proof fn clash_by_number<T: Key + Copy + Owned>(
   replay.fits_a_layout(base, tree.items.size)
 
   // No layout keeps the clash together, so no ordering does.
-  fits_by_number(tree.items, group, base, entries)
+  fits_by_position(tree.items, group, base, entries)
 }
 
-proof fn misfits_by_number<T: Key + Copy + Owned>(
+proof fn misfits_by_position<T: Key + Copy + Owned>(
   tree: PqTree<T>,
   group: [T],
   base: Node,
@@ -203,7 +203,7 @@ proof fn misfits_by_number<T: Key + Copy + Owned>(
 
   staying = obstacles.apart_from(tree.roster.entries, entries)
   listing_leaves_out_the_same(tree.items, tree.roster.entries, entries)
-  fits_by_number(tree.items, group, base, staying)
+  fits_by_position(tree.items, group, base, staying)
   prove every entry in entries {
     not fits_with(group, below(kept, entry.number) + [listed(entry, tree.items)], tree.item_list())
   } by {

@@ -1,4 +1,4 @@
-// Connects striking an item out of the user's lists to striking its number out of the roster.
+// Connects striking an item out of the user's lists to striking its position out of the roster.
 
 part of pqtree
 

@@ -1,20 +1,21 @@
-// Connects the user's items and orderings to the tree's numbers and layouts.
+// Connects the user's items and orderings to the tree's positions and layouts.
 
 part of pqtree
 
 // There's a flag for each item, which says whether it's in the group.
 spec fn marks<T: Equal + Exact>(flags: [Bool], group: [T], items: [T]) -> Bool {
   flags.size == items.size
-    and every number in 0..items.size { flags[number] == group.has(items[number]) }
+    and every position in 0..items.size { flags[position] == group.has(items[position]) }
 }
 
 // The layout and the ordering undo each other.
 spec fn is_layout_of<T: Equal + Exact>(layout: Layout, ordering: [T], items: [T]) -> Bool {
-  (every number in 0..items.size {
-    0 <= layout.place(number) < ordering.size and ordering[layout.place(number)] == items[number]
+  (every position in 0..items.size {
+    0 <= layout.place(position) < ordering.size
+      and ordering[layout.place(position)] == items[position]
   })
     and every at in 0..ordering.size {
-      any number in 0..items.size { layout.place(number) == at }
+      any position in 0..items.size { layout.place(position) == at }
     }
 }
 
@@ -35,64 +36,67 @@ proof fn contiguous_in_layout<T: Equal + Exact>(
 }
 
 // If n places ascend from at least 0 to less than n, there's no room for a gap.
-proof fn places_have_no_gap(layout: Layout, numbers: [Int]) {
-  require layout.is_ascending(numbers),
-    every number in numbers { 0 <= layout.place(number) < numbers.size }
-  claim every at in 0..numbers.size { layout.place(numbers[at]) == at } by {
-    places_spread(layout, numbers, at, numbers.size - 1)
+proof fn places_have_no_gap(layout: Layout, positions: [Int]) {
+  require layout.is_ascending(positions),
+    every position in positions { 0 <= layout.place(position) < positions.size }
+  claim every at in 0..positions.size { layout.place(positions[at]) == at } by {
+    places_spread(layout, positions, at, positions.size - 1)
   }
 }
 
-proof fn places_spread(layout: Layout, numbers: [Int], i: Int, j: Int) {
-  require layout.is_ascending(numbers), 0 <= i <= j < numbers.size
+proof fn places_spread(layout: Layout, positions: [Int], i: Int, j: Int) {
+  require layout.is_ascending(positions), 0 <= i <= j < positions.size
   decreases j
-  claim layout.place(numbers[j]) - layout.place(numbers[i]) >= j - i
+  claim layout.place(positions[j]) - layout.place(positions[i]) >= j - i
 
-  if i < j { places_spread(layout, numbers, i, j - 1) }
+  if i < j { places_spread(layout, positions, i, j - 1) }
 }
 
-spec fn names<T: Exact>(ordering: [T], numbers: [Int], items: [T]) -> Bool {
-  ordering.size == numbers.size and every at, number in numbers {
-    0 <= number < items.size and identical(ordering[at], items[number])
+spec fn names<T: Exact>(ordering: [T], positions: [Int], items: [T]) -> Bool {
+  ordering.size == positions.size and every at, position in positions {
+    0 <= position < items.size and identical(ordering[at], items[position])
   }
 }
 
-proof fn named_items_permute<T: Exact>(ordering: [T], numbers: [Int], items: [T]) {
-  require is_permutation(numbers, range_list(0, items.size)),
-    names(ordering, numbers, items),
+proof fn named_items_permute<T: Exact>(ordering: [T], positions: [Int], items: [T]) {
+  require is_permutation(positions, range_list(0, items.size)),
+    names(ordering, positions, items),
     items.size > 0
   claim is_permutation(ordering, items)
 
-  prove identical(ordering, numbers.map(number => items.get(number) else items[0]))
-  prove identical(items, range_list(0, items.size).map(number => items.get(number) else items[0]))
+  prove identical(ordering, positions.map(position => items.get(position) else items[0]))
+  prove identical(
+    items,
+    range_list(0, items.size).map(position => items.get(position) else items[0]),
+  )
 }
 
 proof fn only_its_layout_ascends<T: Equal + Exact>(
   ordering: [T],
   other: [T],
-  numbers: [Int],
+  positions: [Int],
   items: [T],
 ) {
-  require items.all_distinct(item => item), names(ordering, numbers, items)
+  require items.all_distinct(item => item), names(ordering, positions, items)
   require is_permutation(ordering, items), is_permutation(other, items)
-  claim layout_of(other, items).is_ascending(numbers) == (other == ordering)
+  claim layout_of(other, items).is_ascending(positions) == (other == ordering)
 
   layout = layout_of(other, items)
   layout_finds_items(other, items)
-  if layout.is_ascending(numbers) { places_have_no_gap(layout, numbers) }
+  if layout.is_ascending(positions) { places_have_no_gap(layout, positions) }
 }
 
 proof fn spelled_ordering<T: Key + Copy + Owned>(
   tree: PqTree<T>,
-  numbers: [Int],
+  positions: [Int],
   ordering: [T],
   index: Int,
 ) {
-  require 0 <= index < tree.exact_count(), names(ordering, numbers, tree.item_list())
+  require 0 <= index < tree.exact_count(), names(ordering, positions, tree.item_list())
   require if tree.root is some(root) {
-    rank.spells(numbers, root, index)
+    rank.spells(positions, root, index)
   } else {
-    numbers.size == 0
+    positions.size == 0
   }
 
   claim tree.allows(ordering) and tree.index_of(ordering) == index
@@ -103,8 +107,8 @@ proof fn spelled_ordering<T: Key + Copy + Owned>(
   if tree.root is some(root) {
     items = tree.item_list()
     meaning.has_an_item(root)
-    named_items_permute(ordering, numbers, items)
-    only_its_layout_ascends(ordering, ordering, numbers, items)
+    named_items_permute(ordering, positions, items)
+    only_its_layout_ascends(ordering, ordering, positions, items)
   }
 }
 
@@ -128,21 +132,23 @@ proof fn stored_ordering_is_allowed<T: Key + Copy + Owned>(tree: PqTree<T>) {
 proof fn no_later_at<T: Equal + Exact>(
   first: [T],
   other: [T],
-  numbers: [Int],
+  positions: [Int],
   items: [T],
   layout: Layout,
   at: Int,
 ) {
-  require items.all_distinct(item => item), is_permutation(numbers, range_list(0, items.size))
-  require names(first, numbers, items), other.size == items.size, is_layout_of(layout, other, items)
-  require layout.is_no_earlier(numbers), 0 <= at < first.size, first[..at] == other[..at]
+  require items.all_distinct(item => item), is_permutation(positions, range_list(0, items.size))
+  require names(first, positions, items),
+    other.size == items.size,
+    is_layout_of(layout, other, items)
+  require layout.is_no_earlier(positions), 0 <= at < first.size, first[..at] == other[..at]
   claim items.find(first[at]) is some(i) and items.find(other[at]) is some(j) and i <= j
 
-  prove every i in 0..at { layout.place(numbers[i]) == i }
+  prove every i in 0..at { layout.place(positions[i]) == i }
 
-  prove every j in at..numbers.size { layout.place(numbers[j]) >= at }
+  prove every j in at..positions.size { layout.place(positions[j]) >= at }
 
-  prove layout.starts_like(numbers, at)
+  prove layout.starts_like(positions, at)
 }
 
 proof fn own_order_comes_first<T: Equal + Exact>(first: [T], items: [T], end: Int) {

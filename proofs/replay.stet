@@ -4,8 +4,8 @@ part of replay
 
 proof fn leaves_allow_anything(leaves: [Node], item_count: Size) {
   require leaves.size == item_count
-  require every number in 0..leaves.size {
-    items_in(leaves[number]) == [number] and leaves[number] is :item(_)
+  require every position in 0..leaves.size {
+    items_in(leaves[position]) == [position] and leaves[position] is :item(_)
   }
 
   claim items_of(leaves) == range_list(0, item_count)
@@ -13,17 +13,17 @@ proof fn leaves_allow_anything(leaves: [Node], item_count: Size) {
 }
 
 pub proof fn flags_stand_for_members(
-  numbers: [Int],
+  positions: [Int],
   flags: [Bool],
   members: BitSet,
   item_count: Size,
 ) {
-  require is_permutation(numbers, range_list(0, item_count)), flags.size == item_count
-  require every number in 0..flags.size { flags[number] == members.has(number) }
+  require is_permutation(positions, range_list(0, item_count)), flags.size == item_count
+  require every position in 0..flags.size { flags[position] == members.has(position) }
   claim every layout: Layout {
-    layout.keeps_together(numbers, flags) == keeps(layout, members, item_count)
+    layout.keeps_together(positions, flags) == keeps(layout, members, item_count)
   } by {
-    prove flags == range_list(0, item_count).map(number => members.has(number))
+    prove flags == range_list(0, item_count).map(position => members.has(position))
   }
 }
 
@@ -34,9 +34,9 @@ proof fn one_group_fits(members: BitSet, item_count: Size) {
   }
 
   places = range_list(0, item_count)
-    .map(number => if members.has(number) { number } else { number + item_count })
+    .map(position => if members.has(position) { position } else { position + item_count })
   layout = Layout { places }
-  prove every number in 0..item_count { layout.place(number) == places[number] }
+  prove every position in 0..item_count { layout.place(position) == places[position] }
   prove has_no_ties(layout, item_count) and keeps(layout, members, item_count)
 }
 
@@ -45,9 +45,12 @@ pub proof fn fits_a_layout(root: Node, item_count: Size) {
   require spans(root, item_count)
   claim any layout: Layout { fits(root, layout) }
 
-  numbers = items_in(root)
-  layout = Layout { places: range_list(0, item_count).map(number => numbers.find(number) else 0) }
-  prove numbers.all_distinct(number => number)
+  positions = items_in(root)
+  layout = Layout {
+    places: range_list(0, item_count).map(position => positions.find(position) else 0),
+  }
+
+  prove positions.all_distinct(position => position)
   meaning.stored_order_fits(root, layout)
 }
 
@@ -61,10 +64,10 @@ pub proof fn struck_groups_fit(after: [Entry], before: [Entry], dropped: Size, i
       fit_together(after, item_count - 1)
     }
   } by {
-    places = range_list(0, item_count - 1).map(number => layout.place(former(number, dropped)))
+    places = range_list(0, item_count - 1).map(position => layout.place(former(position, dropped)))
     closed = Layout { places }
-    prove every number in 0..item_count - 1 {
-      closed.place(number) == layout.place(former(number, dropped))
+    prove every position in 0..item_count - 1 {
+      closed.place(position) == layout.place(former(position, dropped))
     }
 
     prove every at in 0..after.size { keeps(closed, after[at].members, item_count - 1) } by {
@@ -91,8 +94,8 @@ proof fn struck_group_is_kept(
   require dropped < item_count,
     is_struck(left, members, dropped),
     keeps(layout, members, item_count)
-  require every number in 0..item_count - 1 {
-    closed.place(number) == layout.place(former(number, dropped))
+  require every position in 0..item_count - 1 {
+    closed.place(position) == layout.place(former(position, dropped))
   }
 
   claim keeps(closed, left, item_count - 1)
@@ -116,14 +119,14 @@ proof fn keeping_is_leaving_no_gap(layout: Layout, members: BitSet, item_count: 
   }
 }
 
-// The items' numbers, from left to right.
+// The items' positions, from left to right.
 pub spec fn by_place(layout: Layout, item_count: Size) -> [Int] {
   decreases item_count
 
   if item_count == 0 { return [] }
   last = item_count - 1
   others = by_place(layout, last)
-  at = others.find_where(number => layout.place(number) > layout.place(last)) else others.size
+  at = others.find_where(position => layout.place(position) > layout.place(last)) else others.size
   others[..at] + [last] + others[at..]
 }
 
@@ -137,22 +140,22 @@ pub proof fn sorted_places_ascend(layout: Layout, item_count: Size) {
     last = item_count - 1
     sorted_places_ascend(layout, last)
     others = by_place(layout, last)
-    at = others.find_where(number => layout.place(number) > layout.place(last)) else others.size
+    at = others.find_where(position => layout.place(position) > layout.place(last)) else others.size
     prove range_list(0, item_count) == range_list(0, last) + [last]
     prove others == others[..at] + others[at..]
-    prove every number in others { 0 <= number < last }
-    prove every number in others { layout.place(number) != layout.place(last) }
+    prove every position in others { 0 <= position < last }
+    prove every position in others { layout.place(position) != layout.place(last) }
   }
 }
 
-pub proof fn only_the_order_matters(a: Layout, b: Layout, numbers: [Int], item_count: Size) {
-  require is_permutation(numbers, range_list(0, item_count))
-  require a.is_ascending(numbers), b.is_ascending(numbers)
+pub proof fn only_the_order_matters(a: Layout, b: Layout, positions: [Int], item_count: Size) {
+  require is_permutation(positions, range_list(0, item_count))
+  require a.is_ascending(positions), b.is_ascending(positions)
   claim every members: BitSet {
     keeps(a, members, item_count) == keeps(b, members, item_count)
   } by {
-    flags = range_list(0, item_count).map(number => members.has(number))
-    flags_stand_for_members(numbers, flags, members, item_count)
-    prove a.keeps_together(numbers, flags) == b.keeps_together(numbers, flags)
+    flags = range_list(0, item_count).map(position => members.has(position))
+    flags_stand_for_members(positions, flags, members, item_count)
+    prove a.keeps_together(positions, flags) == b.keeps_together(positions, flags)
   }
 }

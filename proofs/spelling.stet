@@ -73,9 +73,9 @@ spec fn rank_of(row: [Node], layout: Layout) -> Int {
 }
 
 // Like `spells`, for nodes whose order is already fixed.
-spec fn spells_row(numbers: [Int], row: [Node], index: Int) -> Bool {
-  is_permutation(numbers, items_of(row)) and every layout: Layout {
-    layout.is_ascending(numbers)
+spec fn spells_row(positions: [Int], row: [Node], index: Int) -> Bool {
+  is_permutation(positions, items_of(row)) and every layout: Layout {
+    layout.is_ascending(positions)
       == (is_row(row, layout, true) and index % count_of(row) == rank_of(row, layout))
   }
 }
@@ -110,12 +110,12 @@ proof fn spells_one_more(
   }
 }
 
-proof fn spells_branch(numbers: [Int], tree: Node, row: [Node], index: Int) {
+proof fn spells_branch(positions: [Int], tree: Node, row: [Node], index: Int) {
   require index >= 0
   require tree is :branch(branch)
     and row == arranged(branch.kind, branch.children, index)
-    and spells_row(numbers, row, index / arrangements(branch.kind, branch.children.size))
-  claim spells(numbers, tree, index)
+    and spells_row(positions, row, index / arrangements(branch.kind, branch.children.size))
+  claim spells(positions, tree, index)
   claim if tree is :branch(branch) {
     index / arrangements(branch.kind, branch.children.size) / count_of(row)
       == index / count_in(tree)
@@ -130,7 +130,7 @@ proof fn spells_branch(numbers: [Int], tree: Node, row: [Node], index: Int) {
     meaning.items_permuted(row, nodes)
     two_digits(index, radix, count_of(nodes))
     prove every layout: Layout {
-      layout.is_ascending(numbers)
+      layout.is_ascending(positions)
         == (fits(tree, layout) and index % count_in(tree) == rank_in(tree, layout))
     } by {
       choice = choice_of(kind, nodes, layout)

@@ -1,4 +1,4 @@
-// Connects the groups that a user sees to the roster's sets of numbers.
+// Connects the groups that a user sees to the roster's sets of positions.
 
 part of pqtree
 
@@ -11,7 +11,7 @@ proof fn orderings_have_no_ties<T: Key + Copy>(items: [T], item_count: Size) {
   }
 }
 
-proof fn contiguous_by_number<T: Key + Copy + Owned>(items: Set<T>, group: [T], members: BitSet) {
+proof fn contiguous_by_position<T: Key + Copy + Owned>(items: Set<T>, group: [T], members: BitSet) {
   require stands_for(members, group, items)
   claim every ordering: List<T> {
     if is_permutation(ordering, items.keys()) {
@@ -19,8 +19,8 @@ proof fn contiguous_by_number<T: Key + Copy + Owned>(items: Set<T>, group: [T], 
         == is_contiguous(group, ordering)
     }
   } by {
-    numbers = range_list(0, items.size)
-    flags = numbers.map(number => members.has(number))
+    positions = range_list(0, items.size)
+    flags = positions.map(position => members.has(position))
     layout_finds_items(ordering, items.keys())
     contiguous_in_layout(items.keys(), group, flags, ordering, layout_of(ordering, items.keys()))
   }
@@ -55,27 +55,28 @@ proof fn first_members_are_listed<T: Key + Copy + Owned>(
 ) {
   require stands_for(members, group, items), end <= items.size
   decreases end
-  claim items_named(range_list(0, end).filter(number => members.has(number)), items.keys())
+  claim items_named(range_list(0, end).filter(position => members.has(position)), items.keys())
     == items.keys()[..end].filter(item => group.has(item))
 
   if end > 0 { first_members_are_listed(items, group, members, end - 1) }
 }
 
-proof fn sorted_members(numbers: [Int], members: BitSet, end: Size) {
-  require is_below(members, end), every at in 1..numbers.size { numbers[at - 1] < numbers[at] }
-  require every number in numbers { 0 <= number < end and members.has(number) }
-  require every number in 0..end {
-    if members.has(number) { numbers.has(number) }
+proof fn sorted_members(positions: [Int], members: BitSet, end: Size) {
+  require is_below(members, end),
+    every at in 1..positions.size { positions[at - 1] < positions[at] }
+  require every position in positions { 0 <= position < end and members.has(position) }
+  require every position in 0..end {
+    if members.has(position) { positions.has(position) }
   }
 
-  claim numbers == range_list(0, end).filter(number => members.has(number))
+  claim positions == range_list(0, end).filter(position => members.has(position))
 
-  chosen = range_list(0, end).filter(number => members.has(number))
-  prove every number in numbers { chosen.has(number) } by {
-    prove range_list(0, end)[number] == number
+  chosen = range_list(0, end).filter(position => members.has(position))
+  prove every position in positions { chosen.has(position) } by {
+    prove range_list(0, end)[position] == position
   }
 
-  same_members_sorted(numbers, chosen, (a, b) => a < b)
+  same_members_sorted(positions, chosen, (a, b) => a < b)
 }
 
 // Whatever was added and removed, a tree allows just the orderings that keep its groups together.
@@ -85,10 +86,10 @@ pub proof fn allows_what_stands<T: Key + Copy + Owned>(tree: PqTree<T>) {
   }
 
   orderings_have_no_ties(tree.item_list(), tree.items.size)
-  satisfied_by_number(tree.items, tree.roster.entries)
+  satisfied_by_position(tree.items, tree.roster.entries)
 }
 
-proof fn satisfied_by_number<T: Key + Copy + Owned>(items: Set<T>, entries: [Entry]) {
+proof fn satisfied_by_position<T: Key + Copy + Owned>(items: Set<T>, entries: [Entry]) {
   claim every ordering: List<T> {
     if is_permutation(ordering, items.keys()) {
       satisfies(ordering, items.keys(), listing_of(entries, items))
@@ -100,7 +101,7 @@ proof fn satisfied_by_number<T: Key + Copy + Owned>(items: Set<T>, entries: [Ent
         == is_contiguous(listed(entry, items).members, ordering)
     } by {
       members_stand_for_themselves(items, entry.members)
-      contiguous_by_number(items, members_in(entry.members, items), entry.members)
+      contiguous_by_position(items, members_in(entry.members, items), entry.members)
     }
   }
 }
