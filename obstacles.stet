@@ -80,15 +80,19 @@ pub spec fn is_selection(chosen: [Entry], entries: [Entry]) -> Bool {
   }
 }
 
-pub spec fn below(entries: [Entry], number: Int) -> [Entry] {
+// These three do for a roster's entries what `below`, `above` and `apart_from` in terms.stet do for
+// the user's groups, whose type of item the searches don't know. proofs/asking.stet shows that each
+// pair agrees.
+
+pub spec fn entries_below(entries: [Entry], number: Int) -> [Entry] {
   entries.filter(entry => entry.number < number)
 }
 
-pub spec fn above(entries: [Entry], number: Int) -> [Entry] {
+pub spec fn entries_above(entries: [Entry], number: Int) -> [Entry] {
   entries.filter(entry => entry.number > number)
 }
 
-pub spec fn apart_from(entries: [Entry], chosen: [Entry]) -> [Entry] {
+pub spec fn entries_apart_from(entries: [Entry], chosen: [Entry]) -> [Entry] {
   entries.filter(entry => not chosen.any(other => other.number == entry.number))
 }
 
@@ -102,19 +106,23 @@ pub spec fn is_first_clash(
   is_selection(blamed, entries)
     and not can_keep(base, blamed, item_count)
     and every entry in blamed {
-      can_keep(base, below(entries, entry.number) + above(blamed, entry.number), item_count)
+      can_keep(
+        base,
+        entries_below(entries, entry.number) + entries_above(blamed, entry.number),
+        item_count,
+      )
     }
 }
 
 pub spec fn are_misfits(refused: [Entry], base: Node, entries: [Entry], item_count: Size) -> Bool {
   is_selection(refused, entries)
-    and can_keep(base, apart_from(entries, refused), item_count)
-    and none_fits(refused, base, apart_from(entries, refused), item_count)
+    and can_keep(base, entries_apart_from(entries, refused), item_count)
+    and none_fits(refused, base, entries_apart_from(entries, refused), item_count)
 }
 
 // No refused group fits along with the kept ones that are below it.
 spec fn none_fits(refused: [Entry], base: Node, kept: [Entry], item_count: Size) -> Bool {
   every entry in refused {
-    not can_keep(base, below(kept, entry.number) + [entry], item_count)
+    not can_keep(base, entries_below(kept, entry.number) + [entry], item_count)
   }
 }

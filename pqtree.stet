@@ -177,7 +177,7 @@ fn PqTree.admit(edit self, name: Str?, take members: BitSet) -> Int? {
   }
 
   claim every layout: Layout {
-    (result is not none and @permits(layout))
+    (result is not none and @allows_layout(layout))
       == if old @root is some(root) {
         fits(root, layout) and replay.keeps(layout, old members, @items.size)
       } else {
@@ -201,12 +201,12 @@ fn PqTree.members_of(self, group: [T]) -> BitSet fails Refusal {
   }
 
   claim if succeeds {
-    stands_for(result, group, @items) and is_below(result, @items.size)
+    are_positions_of(result, group, @items) and is_below(result, @items.size)
   }
 
   var members = BitSet.new()
   for at, item in group {
-    invariant stands_for(members, group[..at], @items) and is_below(members, @items.size)
+    invariant are_positions_of(members, group[..at], @items) and is_below(members, @items.size)
 
     position = @items.position(item) else fail :unknown_item(at)
     members.add(position)

@@ -39,7 +39,7 @@ pub fn narrow(root: Node, members: BitSet, item_count: Size) -> Node? {
   }
 
   flags = List.filled_by(item_count, position => members.has(position))
-  proof flags_stand_for_members(items_in(root), flags, members, item_count)
+  proof flags_match_members(items_in(root), flags, members, item_count)
   reduce(root, flags)
 }
 

@@ -100,6 +100,7 @@ pub spec fn rise_in_number<T: Owned>(groups: [StandingGroup<T>]) -> Bool {
   }
 }
 
+// This and the next two pick groups by their numbers.
 pub spec fn below<T: Owned>(groups: [StandingGroup<T>], number: Int) -> [StandingGroup<T>] {
   groups.filter(group => group.number < number)
 }
@@ -177,7 +178,7 @@ pub spec fn Shape.has_enough_children(self) -> Bool {
   }
 }
 
-// The ordering has each node's children one after another, in an order that the node permits.
+// The ordering has each node's children one after another, in an order that the node allows.
 spec fn obeys<T: Equal + Owned>(ordering: [T], shape: Shape<T>) -> Bool {
   match shape {
     :item(_) => true
@@ -217,11 +218,14 @@ spec fn is_ahead<T: Equal + Owned>(a: Shape<T>, b: Shape<T>, ordering: [T]) -> B
 
 // How the user's items, orderings and groups are stored
 
+// Each item's place is where the ordering has it.
 spec fn layout_of<T: Equal + Exact>(ordering: [T], items: [T]) -> Layout {
   Layout { places: items.map(item => ordering.find(item) else 0) }
 }
 
-spec fn PqTree.permits(self, layout: Layout) -> Bool {
+// Like `allows`, for a layout in place of an ordering. It doesn't mention the items themselves, so
+// an importer's release can quickly prove `admit` again for its own type of item.
+spec fn PqTree.allows_layout(self, layout: Layout) -> Bool {
   if @root is some(root) { fits(root, layout) }
 }
 
@@ -257,7 +261,11 @@ spec fn members_in<T: Key + Copy + Owned>(members: BitSet, items: Set<T>) -> [T]
 }
 
 // The set has the positions of just those items that are in the group.
-spec fn stands_for<T: Key + Copy + Owned>(members: BitSet, group: [T], items: Set<T>) -> Bool {
+spec fn are_positions_of<T: Key + Copy + Owned>(
+  members: BitSet,
+  group: [T],
+  items: Set<T>,
+) -> Bool {
   every position in 0..items.size { members.has(position) == group.has(items.keys()[position]) }
 }
 
@@ -266,7 +274,7 @@ spec fn is_base_for<T: Key + Copy + Owned>(base: Node, group: [T], items: Set<T>
   opaque
 
   items.size > 0 and any members: BitSet {
-    stands_for(members, group, items) and replay.keeps_only(base, members, items.size)
+    are_positions_of(members, group, items) and replay.keeps_only(base, members, items.size)
   }
 }
 

@@ -32,7 +32,7 @@ proof fn fits_by_members<T: Key + Copy + Owned>(
   members: BitSet,
   entries: [Entry],
 ) {
-  require items.size > 0, stands_for(members, group, items)
+  require items.size > 0, are_positions_of(members, group, items)
   claim fits_with(group, listing_of(entries, items), items.keys()) == any layout: Layout {
     replay.has_no_ties(layout, items.size)
       and replay.keeps(layout, members, items.size)
@@ -66,14 +66,16 @@ proof fn fits_by_position<T: Key + Copy + Owned>(
   claim agree
 
   prove every members: BitSet {
-    if stands_for(members, group, items) and replay.keeps_only(base, members, items.size) { agree }
+    if are_positions_of(members, group, items) and replay.keeps_only(base, members, items.size) {
+      agree
+    }
   } by {
     fits_by_members(items, group, members, entries)
   }
 }
 
 proof fn room_by_position<T: Key + Copy + Owned>(tree: PqTree<T>, group: [T], members: BitSet) {
-  require stands_for(members, group, tree.items)
+  require are_positions_of(members, group, tree.items)
   claim tree.has_room_for(group)
     == if tree.root is some(root) {
       any layout: Layout {
@@ -97,9 +99,9 @@ proof fn listing_keeps_numbers<T: Key + Copy + Owned>(
 ) {
   decreases entries.size
   claim below(listing_of(entries, items), number)
-    == listing_of(obstacles.below(entries, number), items)
+    == listing_of(obstacles.entries_below(entries, number), items)
   claim above(listing_of(entries, items), number)
-    == listing_of(obstacles.above(entries, number), items)
+    == listing_of(obstacles.entries_above(entries, number), items)
 
   if entries.size > 0 {
     listing_keeps_numbers(items, entries[..entries.size - 1], number)
@@ -113,7 +115,7 @@ proof fn listing_leaves_out_the_same<T: Key + Copy + Owned>(
 ) {
   decreases entries.size
   claim apart_from(listing_of(entries, items), listing_of(chosen, items))
-    == listing_of(obstacles.apart_from(entries, chosen), items)
+    == listing_of(obstacles.entries_apart_from(entries, chosen), items)
 
   if entries.size > 0 {
     listing_leaves_out_the_same(items, entries[..entries.size - 1], chosen)
@@ -168,7 +170,8 @@ proof fn clash_by_position<T: Key + Copy + Owned>(
     ) and fits_with(group, clash.filter(other => other.number != blamed.number), tree.item_list())
   } by {
     number = blamed.number
-    others = obstacles.below(tree.roster.entries, number) + obstacles.above(entries, number)
+    others = obstacles.entries_below(tree.roster.entries, number)
+      + obstacles.entries_above(entries, number)
     listing_keeps_numbers(tree.items, tree.roster.entries, number)
     listing_keeps_numbers(tree.items, entries, number)
     prove listing_of(others, tree.items) == below(tree.standing(), number) + above(clash, number)
@@ -201,13 +204,13 @@ proof fn misfits_by_position<T: Key + Copy + Owned>(
     not fits_with(group, below(kept, lost.number) + [lost], tree.item_list())
   }
 
-  staying = obstacles.apart_from(tree.roster.entries, entries)
+  staying = obstacles.entries_apart_from(tree.roster.entries, entries)
   listing_leaves_out_the_same(tree.items, tree.roster.entries, entries)
   fits_by_position(tree.items, group, base, staying)
   prove every entry in entries {
     not fits_with(group, below(kept, entry.number) + [listed(entry, tree.items)], tree.item_list())
   } by {
-    tried = obstacles.below(staying, entry.number) + [entry]
+    tried = obstacles.entries_below(staying, entry.number) + [entry]
     listing_keeps_numbers(tree.items, staying, entry.number)
     prove listing_of(tried, tree.items) == below(kept, entry.number) + [listed(entry, tree.items)]
   }

@@ -67,9 +67,9 @@ proof fn members_are_struck<T: Key + Copy + Owned>(
   claim members_in(left, after) == struck(members_in(members, before), item)
 
   group = members_in(members, before)
-  members_stand_for_themselves(before, members)
+  members_are_positions(before, members)
   members_are_listed(before, group, members)
-  prove stands_for(left, group, after)
+  prove are_positions_of(left, group, after)
   striking_commutes(before.keys(), group, item)
 }
 

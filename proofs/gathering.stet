@@ -3,7 +3,7 @@
 part of reduce
 
 // A branch of `new_kind` over `new_nodes` would be the right answer for the old branch.
-spec fn stands_for(
+spec fn is_gathered_branch(
   new_kind: Kind,
   new_nodes: [Node],
   kind: Kind,
@@ -142,7 +142,7 @@ proof fn stays_to_one_side(others: [Node], at: Int, run: [Node], group: [Bool], 
 proof fn run_among_others(others: [Node], run: [Node], gathered: Node, group: [Bool]) {
   require not has_member(items_of(others), group), all_have_members(run, group)
   require is_tree_for(gathered, :any_order, run, group)
-  claim stands_for(:any_order, others + [gathered], :any_order, others + run, group)
+  claim is_gathered_branch(:any_order, others + [gathered], :any_order, others + run, group)
 
   cover_of_nodes(others, group)
   meaning.same_items_joined(others, [gathered], others, run)
@@ -212,7 +212,7 @@ proof fn rows_meet(
 proof fn pile_meets_node(nodes: [Node], child: Node, left: [Node], right: [Node], group: [Bool]) {
   require nodes.size > 0, all_have_members(nodes, group), is_mixed(items_in(child), group)
   require is_row_for(left, :any_order, nodes, group), is_row_for(right, :any_order, [child], group)
-  claim stands_for(:reversible, left + right.reversed(), :any_order, nodes + [child], group)
+  claim is_gathered_branch(:reversible, left + right.reversed(), :any_order, nodes + [child], group)
 
   cover_of_nodes(nodes, group)
   rows_meet(left, right, nodes, [child], Layout { places: [] }, true)
@@ -261,7 +261,7 @@ proof fn piles_make_a_run(
     or (rows.size == 1 and run == middle + rows[0].reversed())
     or (rows.size == 2 and run == rows[0] + middle + rows[1].reversed())
   claim run.size > 0
-  claim stands_for(:reversible, run, :any_order, piles.mixed + piles.inside, group)
+  claim is_gathered_branch(:reversible, run, :any_order, piles.mixed + piles.inside, group)
 
   two_are_touched(piles, nodes, covers, group)
   cover_of_nodes(piles.inside, group)
@@ -287,7 +287,7 @@ proof fn piles_make_a_run(
 proof fn run_joins_the_rest(piles: Piles, nodes: [Node], gathered: Node, group: [Bool]) {
   require piles.hold(nodes, group),
     is_tree_for(gathered, :any_order, piles.mixed + piles.inside, group)
-  claim stands_for(:any_order, piles.outside + [gathered], :any_order, nodes, group)
+  claim is_gathered_branch(:any_order, piles.outside + [gathered], :any_order, nodes, group)
 
   cover_of_nodes(piles.outside, group)
   run_among_others(piles.outside, piles.mixed + piles.inside, gathered, group)
@@ -296,7 +296,7 @@ proof fn run_joins_the_rest(piles: Piles, nodes: [Node], gathered: Node, group: 
 
 // Children in a row
 
-// Like `stands_for`, for nodes whose order is already fixed.
+// Like `is_gathered_branch`, for nodes whose order is already fixed.
 spec fn is_gathered_row(row: [Node], nodes: [Node], group: [Bool]) -> Bool {
   is_permutation(items_of(row), items_of(nodes)) and every layout: Layout, way: Bool {
     is_row(row, layout, way)
@@ -329,7 +329,13 @@ proof fn span_in_place(
 ) {
   require describe(covers, nodes, group), is_touched_span(covers, first, last)
   require is_gathered_row(row, nodes[first..last + 1], group)
-  claim stands_for(:reversible, nodes[..first] + row + nodes[last + 1..], :reversible, nodes, group)
+  claim is_gathered_branch(
+    :reversible,
+    nodes[..first] + row + nodes[last + 1..],
+    :reversible,
+    nodes,
+    group,
+  )
 
   before = nodes[..first]
   span = nodes[first..last + 1]
@@ -377,7 +383,7 @@ proof fn ends_face_each_other(
     is_row_for(right, :any_order, [nodes[last]], group)
 
   spec row = nodes[..first] + left + nodes[first + 1..last] + right.reversed() + nodes[last + 1..]
-  claim row.size > 0 and stands_for(:reversible, row, :reversible, nodes, group)
+  claim row.size > 0 and is_gathered_branch(:reversible, row, :reversible, nodes, group)
 
   between = nodes[first + 1..last]
   near = [nodes[first]] + between
@@ -400,7 +406,7 @@ proof fn gathers_in_one_child(
 ) {
   require describe(covers, nodes, group), is_touched_span(covers, at, at)
   require is_tree_for(gathered, :any_order, [nodes[at]], group)
-  claim stands_for(kind, nodes[..at] + [gathered] + nodes[at + 1..], kind, nodes, group)
+  claim is_gathered_branch(kind, nodes[..at] + [gathered] + nodes[at + 1..], kind, nodes, group)
 
   if kind is :reversible {
     span_in_place(nodes, covers, at, at, [gathered], group)

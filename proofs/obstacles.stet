@@ -17,7 +17,7 @@ spec fn has_offered(
 ) -> Bool {
   opaque
 
-  kept = apart_from(entries, refused)
+  kept = entries_apart_from(entries, refused)
   is_selection(refused, entries)
     and narrows(root, base, kept, item_count)
     and none_fits(refused, base, kept, item_count)
@@ -41,7 +41,10 @@ proof fn one_is_kept(
 proof fn a_later_one_is_ignored(entries: [Entry], refused: [Entry], later: Entry) {
   require every entry in entries { entry.number < later.number }
   decreases entries.size
-  claim identical(apart_from(entries, refused + [later]), apart_from(entries, refused))
+  claim identical(
+    entries_apart_from(entries, refused + [later]),
+    entries_apart_from(entries, refused),
+  )
 
   if entries.size > 0 {
     a_later_one_is_ignored(entries[..entries.size - 1], refused, later)
@@ -60,11 +63,11 @@ proof fn one_is_refused(
   claim if are_rising(entries) and has_offered(root, refused, base, entries[..at], item_count) {
     has_offered(root, refused + [entries[at]], base, entries[..at + 1], item_count)
   } by {
-    kept = apart_from(entries[..at], refused)
+    kept = entries_apart_from(entries[..at], refused)
     last = entries[at]
     a_later_one_is_ignored(entries[..at], refused, last)
-    prove identical(apart_from(entries[..at + 1], refused + [last]), kept)
-    prove identical(below(kept, last.number), kept)
+    prove identical(entries_apart_from(entries[..at + 1], refused + [last]), kept)
+    prove identical(entries_below(kept, last.number), kept)
     prove not can_keep(base, kept + [last], item_count)
   }
 }
@@ -130,22 +133,28 @@ proof fn halves_clash(
   prove every entry in blamed {
     can_keep(
       base,
-      below(older + newer, entry.number) + above(rest + blamed, entry.number),
+      entries_below(older + newer, entry.number) + entries_above(rest + blamed, entry.number),
       item_count,
     )
   } by {
-    prove identical(below(older + newer, entry.number), older + below(newer, entry.number))
-    prove identical(above(rest + blamed, entry.number), above(blamed, entry.number))
+    prove identical(
+      entries_below(older + newer, entry.number),
+      older + entries_below(newer, entry.number),
+    )
+    prove identical(entries_above(rest + blamed, entry.number), entries_above(blamed, entry.number))
   }
 
   prove every entry in rest {
     can_keep(
       base,
-      below(older + newer, entry.number) + above(rest + blamed, entry.number),
+      entries_below(older + newer, entry.number) + entries_above(rest + blamed, entry.number),
       item_count,
     )
   } by {
-    prove identical(below(older + newer, entry.number), below(older, entry.number))
-    prove identical(above(rest + blamed, entry.number), above(rest, entry.number) + blamed)
+    prove identical(entries_below(older + newer, entry.number), entries_below(older, entry.number))
+    prove identical(
+      entries_above(rest + blamed, entry.number),
+      entries_above(rest, entry.number) + blamed,
+    )
   }
 }

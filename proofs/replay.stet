@@ -12,7 +12,7 @@ proof fn leaves_allow_anything(leaves: [Node], item_count: Size) {
   claim every layout: Layout { is_pile(leaves, layout) == has_no_ties(layout, item_count) }
 }
 
-pub proof fn flags_stand_for_members(
+pub proof fn flags_match_members(
   positions: [Int],
   flags: [Bool],
   members: BitSet,
@@ -155,7 +155,7 @@ pub proof fn only_the_order_matters(a: Layout, b: Layout, positions: [Int], item
     keeps(a, members, item_count) == keeps(b, members, item_count)
   } by {
     flags = range_list(0, item_count).map(position => members.has(position))
-    flags_stand_for_members(positions, flags, members, item_count)
+    flags_match_members(positions, flags, members, item_count)
     prove a.keeps_together(positions, flags) == b.keeps_together(positions, flags)
   }
 }

@@ -12,7 +12,7 @@ proof fn orderings_have_no_ties<T: Key + Copy>(items: [T], item_count: Size) {
 }
 
 proof fn contiguous_by_position<T: Key + Copy + Owned>(items: Set<T>, group: [T], members: BitSet) {
-  require stands_for(members, group, items)
+  require are_positions_of(members, group, items)
   claim every ordering: List<T> {
     if is_permutation(ordering, items.keys()) {
       replay.keeps(layout_of(ordering, items.keys()), members, items.size)
@@ -33,7 +33,7 @@ proof fn entry_is_listed<T: Key + Copy + Owned>(
   group: [T],
   members: BitSet,
 ) {
-  require identical(tree.items, before.items), stands_for(members, group, tree.items)
+  require identical(tree.items, before.items), are_positions_of(members, group, tree.items)
   require tree.roster.has_added(before.roster, name, members)
   claim tree.has_added(before, name, group)
 
@@ -41,7 +41,7 @@ proof fn entry_is_listed<T: Key + Copy + Owned>(
 }
 
 proof fn members_are_listed<T: Key + Copy + Owned>(items: Set<T>, group: [T], members: BitSet) {
-  require stands_for(members, group, items)
+  require are_positions_of(members, group, items)
   claim members_in(members, items) == items.keys().filter(item => group.has(item))
 
   first_members_are_listed(items, group, members, items.size)
@@ -53,7 +53,7 @@ proof fn first_members_are_listed<T: Key + Copy + Owned>(
   members: BitSet,
   end: Size,
 ) {
-  require stands_for(members, group, items), end <= items.size
+  require are_positions_of(members, group, items), end <= items.size
   decreases end
   claim items_named(range_list(0, end).filter(position => members.has(position)), items.keys())
     == items.keys()[..end].filter(item => group.has(item))
@@ -100,12 +100,12 @@ proof fn satisfied_by_position<T: Key + Copy + Owned>(items: Set<T>, entries: [E
       replay.keeps(layout_of(ordering, items.keys()), entry.members, items.size)
         == is_contiguous(listed(entry, items).members, ordering)
     } by {
-      members_stand_for_themselves(items, entry.members)
+      members_are_positions(items, entry.members)
       contiguous_by_position(items, members_in(entry.members, items), entry.members)
     }
   }
 }
 
-proof fn members_stand_for_themselves<T: Key + Copy + Owned>(items: Set<T>, members: BitSet) {
-  claim stands_for(members, members_in(members, items), items)
+proof fn members_are_positions<T: Key + Copy + Owned>(items: Set<T>, members: BitSet) {
+  claim are_positions_of(members, members_in(members, items), items)
 }
