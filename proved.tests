@@ -1,7 +1,7 @@
 test "each group that's offered is accepted, conflicts, or names an unknown item" {
-  history = offer_all(["a", "b", "c"], [["a", "b"], ["a", "z"], ["b", "c"], ["a", "c"], []])
-  expect history.accepted == [["a", "b"], ["b", "c"], []]
-  expect history.conflicting == [["a", "c"]]
+  offers = offer_all(["a", "b", "c"], [["a", "b"], ["a", "z"], ["b", "c"], ["a", "c"], []])
+  expect offers.accepted == [["a", "b"], ["b", "c"], []]
+  expect offers.conflicting == [["a", "c"]]
 }
 
 test "a tree that has made room for a group can be rebuilt from its listing" {
