@@ -21,8 +21,8 @@ pub type Branch { pub readonly kind: Kind, pub readonly children: List<Node>, fi
 
 // Puts some nodes under one branch, or returns the node itself if there's only one.
 //
-// Of the orders that the branch allows, it stores the one with the lowest positions first. So the
-// tree reads as close to the user's own order as it can, whichever way the groups arrived.
+// Of the orders that the branch allows, it stores the one that's first in dictionary order, going
+// by the items' positions. So the leaves read as the first ordering, however the groups arrived.
 pub fn join(kind: Kind, take children: List<Node>) -> Node {
   require children.size > 0
   proved require if kind is :reversible { children.size != 2 }

@@ -19,7 +19,8 @@ import ./roster as rosters { Entry, Roster, are_struck, have_members_below, is_b
 part terms
 part proofs/pqtree, proofs/shape, proofs/sameness, proofs/standing, proofs/asking, proofs/dropping
 
-// There's no root if there are no items.
+// `items` is the user's list: what `new` was given, in that order, less any items that have been
+// dropped. There's no root if it's empty.
 pub type PqTree<T: Key + Copy + Owned> { items: Set<T>, root: Node?, roster: Roster }
   // The leaves have each item's position once.
   claim match @root {
@@ -216,7 +217,7 @@ fn PqTree.members_of(self, group: [T]) -> BitSet fails Refusal {
 }
 
 // A group that was accepted and hasn't been removed. It has each member once, in the order of the
-// list that `new` was given.
+// user's list.
 pub data StandingGroup<T: Owned> { number: Int, name: Text?, members: List<T> }
 
 // Lists the standing groups by rising number.
@@ -447,7 +448,7 @@ fn PqTree.base_if_refused(self, group: [T]) -> Node? fails Refusal {
 }
 
 // Returns an ordering that the tree allows. It's the one that comes first in dictionary order,
-// going by the list that `new` was given, so it's that very list for as long as the tree allows it.
+// going by the user's list, so it's that very list whenever the tree allows it.
 pub fn PqTree.ordering(self) -> List<T> {
   claim @allows(result) and @index_of(result) == 0
   claim every other: List<T> {

@@ -12,8 +12,8 @@ pub type Group = List<Text>
 
 // Rules for any tree, after any adds, removals and drops
 
-// Whatever was added to a tree and removed from it, a new tree accepts all its standing groups, and
-// then has the same shape, count and list.
+// After any adds, removals and drops, a new tree of the items that are left accepts all the
+// standing groups, and then has the same shape, count and list.
 pub fn rebuild(tree: PqTree<Text>, items: [Text]) -> PqTree<Text> {
   proved require items == tree.item_list()
   claim succeeds and result.shape() == tree.shape() and result.exact_count() == tree.exact_count()

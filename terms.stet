@@ -22,7 +22,7 @@ pub spec fn is_contiguous<T: Equal + Exact>(group: [T], ordering: [T]) -> Bool {
   }
 }
 
-// The user's list: the items that `new` was given, in that order, less any that have been dropped.
+// The user's list as it is now, without the items that have been dropped.
 pub spec fn PqTree.item_list(self) -> [T] { @items.keys() }
 
 // The position in the group of the first item that the tree lacks, or none if it has them all.

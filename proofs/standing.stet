@@ -79,7 +79,8 @@ proof fn sorted_members(positions: [Int], members: BitSet, end: Size) {
   same_members_sorted(positions, chosen, (a, b) => a < b)
 }
 
-// Whatever was added and removed, a tree allows just the orderings that keep its groups together.
+// After any adds, removals and drops, a tree allows just those orderings of the items that are left
+// which keep its standing groups together.
 pub proof fn allows_what_stands<T: Key + Copy + Owned>(tree: PqTree<T>) {
   claim every ordering: List<T> {
     tree.allows(ordering) == satisfies(ordering, tree.item_list(), tree.standing())
