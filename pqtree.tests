@@ -156,63 +156,114 @@ test "the first unknown item is reported, even if the group would conflict too" 
   expect tree.add_group(['a', 'c', 'c', 'y', 'z']) fails :unknown_item(3)
 }
 
-// Building this many levels through `add_group` would take a minute, so they're joined by hand.
-// It's too deep for JavaScript's stack, so the tests that use it fail under `stet test --js`.
+// The remaining tests catch quadratic work. It runs far past their time limit, so don't raise that.
+//
+// A PqTree this deep would have over a billion members in its standing groups. So the levels are
+// joined by hand into a bare Node, and given to each function by which a public call walks its
+// tree. The last test covers the rest of those calls' work, on a real PqTree of as many items.
+//
+// This is too deep for JavaScript's stack, so `deep_node`'s tests fail under `stet test --js`.
 const level_count = 50_000
 
+// How many items are outside all the levels.
+const free_count = 4
+
 // Each level has the one below it, and one more item, or two if it's reversible. `nested` lists the
-// items from the bottom up. Four items that are in no group come after those. The levels aren't
-// standing groups, so this tree is only good for adding groups and reading orderings.
-fn deep_tree(kind: Kind, nested: [Int]) -> PqTree<Int> {
+// items from the bottom up, and the free ones come after those.
+fn deep_node(kind: Kind, nested: [Int]) -> Node {
   require nested.size > 0 and nested.sorted() == items_below(nested.size)
   require kind is :any_order or nested.size % 2 == 1
 
   var deep = Node.item(nested[0])
   for added in nested[1..].chunks(if kind is :reversible { 2 } else { 1 }) {
-    deep = join(kind, [deep] + added.map(number => Node.item(number)))
+    deep = join(kind, [deep] + added.map(position => Node.item(position)))
   }
 
-  items = items_below(nested.size + 4)
-  free = items[nested.size..].map(number => Node.item(number))
-  PqTree { items: Set.of(items), root: join(:any_order, [deep] + free), roster: Roster.new() }
+  join(:any_order, [deep] + List.filled_by(free_count, at => Node.item(nested.size + at)))
 }
 
-// Work that's quadratic in the levels runs far past these tests' time limit, so don't raise that.
+// Does to a root what `add_group` does. Returns none for a conflict.
+fn with_group(root: Node, group: [Int], item_count: Size) -> Node? {
+  var members = BitSet.new()
+  for position in group { members.add(position) }
+  replay.narrow(root, members, item_count)
+}
+
+// Reads a root as `ordering_at` does, and expects the index to be in range.
+fn spelled(root: Node, index: rank.Index) -> List<Int> {
+  var positions = List<Size>()
+  expect rank.spell(root, index, edit positions) == 0
+  positions.map(position => Int(position))
+}
+
+fn expect_together(group: [Int], ordering: [Int]) {
+  members = Set.of(group)
+  start = ordering.find_where(item => members.has(item)) else panic("the group has items")
+  expect ordering[start..start + group.size].sorted() == group.sorted()
+}
+
 test "groups that cut across many levels are refused quickly" {
-  var tree = deep_tree(:any_order, items_below(level_count + 1))
   free = level_count + 1
-  tree.add_group([free, free + 1])
-  tree.add_group([free + 2, free + 3])
-  for _ in 0..100 { expect tree.add_group([0, free, free + 2]) fails :conflict }
+  item_count = free + free_count
+  var root = deep_node(:any_order, items_below(free))
+  for pair in [[free, free + 1], [free + 2, free + 3]] {
+    root = with_group(root, pair, item_count) else panic("free items can be paired")
+  }
+
+  for _ in 0..100 {
+    expect with_group(root, [0, free, free + 2], item_count) is none
+  }
 }
 
 test "a group takes time in proportion to the items, however they're nested" {
   kind = each(Kind.all)
-  numbers = items_below(if kind is :reversible { 2 * level_count + 1 } else { level_count + 1 })
+  items = items_below(if kind is :reversible { 2 * level_count + 1 } else { level_count + 1 })
 
-  // The order of the numbers decides at which end of each level the next one is stored.
-  nested = if each(true, false) { numbers } else { numbers.reversed() }
-  tree = deep_tree(kind, nested)
+  // The order of the items decides at which end of each level the next one is stored.
+  nested = if each(true, false) { items } else { items.reversed() }
+  root = deep_node(kind, nested)
 
   // The group takes the bottom item out past every level, or leaves only that one behind.
   group = (if each(true, false) { nested[..1] } else { nested[1..] }) + [nested.size]
+  var narrowed = root
+  for _ in 0..40 {
+    narrowed = with_group(root, group, nested.size + free_count) else panic("the group fits")
+  }
+
+  expect_together(group, spelled(narrowed, 0))
+}
+
+test "reading a deep tree takes time in proportion to the items" {
+  root = deep_node(each(Kind.all), items_below(level_count + 1))
+
+  // `shape_of` only uses this tree to look up the items.
+  flat = PqTree<Int>.new(items_below(level_count + 1 + free_count))
+  for index in 0..20 {
+    expect spelled(root, index).size == flat.items.size
+    expect rank.count(root) is none
+    expect outline_of(flat.shape_of(root)).size > level_count
+  }
+}
+
+test "the public calls take time in proportion to the items, even with a large group" {
+  items = items_below(2 * level_count + 1 + free_count)
+  tree = PqTree<Int>.new(items)
+  group = items.filter(item => item != 1)
   var trial = copy tree
   for _ in 0..40 {
     trial = copy tree
     trial.add_group(group)
   }
 
-  ordering = trial.ordering()
-  members = Set.of(group)
-  start = ordering.find_where(item => members.has(item)) else panic("the group has items")
-  expect ordering[start..start + group.size].sorted() == group.sorted()
-}
+  expect_together(group, trial.ordering())
 
-test "reading a deep tree takes time in proportion to the items" {
-  tree = deep_tree(each(Kind.all), items_below(level_count + 1))
+  trial.add_group([2, 3])
+  trial.add_group([3, 4])
+  for _ in 0..100 { expect trial.add_group([3, 5]) fails :conflict }
+
   for index in 0..20 {
-    expect tree.ordering_at(index) is not none
-    expect tree.count() fails TooLarge {}
-    expect tree.outline().size > level_count
+    expect trial.ordering_at(index) is not none
+    expect trial.count() fails TooLarge {}
+    expect trial.outline().size > items.size
   }
 }
