@@ -3,19 +3,12 @@
 set -e
 . test/support/importer.sh
 
-sed -n '/^```stet$/,/^```$/p' "$package/README.md" | grep -v '^```' | release
+# Prints README.md's block of code in this language.
+block() { sed -n '/^```'"$1"'$/,/^```$/p' "$package/README.md" | grep -v '^```'; }
 
+block stet | release
+block text > expected
 out/main > printed
-diff - printed <<END
-name, price, tax, weight
-4 orderings of ([name price tax] weight)
-name, price, tax, weight
-weight, name, price, tax
-tax, price, name, weight
-weight, tax, price, name
-the group can't be kept together along with the earlier groups
-1 billing [price, tax]
-2 (no name) [name, price]
-group 3 gives (name [weight price tax])
-(name (price weight))
-END
+diff expected printed
+stet run > printed
+diff expected printed
