@@ -51,6 +51,8 @@ pub fn clash(base: Node, entries: [Entry], item_count: Size) -> List<Entry> {
 
   older = entries[..entries.size / 2]
   newer = entries[entries.size / 2..]
+
+  // If the older half clashes by itself, its first clash is the first of them all.
   proof if is_stuck { older_ones_may_clash(base, older, newer, item_count) }
   with_older = narrow_by_all(base, older, item_count) else return clash(base, older, item_count)
 

@@ -66,6 +66,7 @@ fn make_room<T: Key + Copy + Owned>(edit tree: PqTree<T>, group: [T]) -> List<St
     )
   }
 
+  // The groups that are left fit with mine, so it can't conflict.
   prove tree.has_room_for(group)
   tree.add_group(group)
   given_up

@@ -13,6 +13,8 @@ proof fn one_key_is_gone<T: Key + Copy + Owned>(after: Set<T>, before: Set<T>, i
   claim after.keys() == before.keys().without(at) and after.size == before.size - 1
 
   entries = before.items()
+
+  // The dropped key splits the entries in two.
   prove entries == entries[..at] + [entries[at]] + entries[at + 1..]
   filter_all(entries[..at], entry => entry.key != item)      // The keys before it all stay,
   filter_all(entries[at + 1..], entry => entry.key != item)  // and so do those after it.

@@ -19,12 +19,8 @@ proof fn one_more_is_gone<T: Equal + Owned>(
   if standing.find(lost) is some(place) {
     older = standing[..place]
     newer = standing[place + 1..]
-    prove standing == older + [lost] + newer and given_up[..at + 1] == gone + [lost]
     another_number_is_ignored(older, gone, lost)
     another_number_is_ignored(newer, gone, lost)
-    prove left == apart_from(older, gone) + [lost] + apart_from(newer, gone)
-    prove left.find_where(group => group.number == lost.number) is some(found)
-      and found == apart_from(older, gone).size
   }
 }
 

@@ -48,7 +48,6 @@ pub proof fn orderings_determine_tree<T: Key + Copy + Owned>(a: PqTree<T>, b: Pq
     base = layout_of(stored, items)
     stored_orders_agree(a, b)
     stored_ordering_is_allowed(a)
-    layout_finds_items(stored, items)
     prove every high in 0..items.size {
       every low in 0..high + 1 {
         fits(ours, base.flipped(low, high)) == fits(theirs, base.flipped(low, high))
