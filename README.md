@@ -60,7 +60,7 @@ An item can be any value that owns its data and can be copied and put in a Set, 
 | Call | What it does |
 |-|-|
 | `PqTree<T>.new(items)` | Makes a tree that allows any order. It fails with `DuplicateItem` if two items are equal. |
-| `add_group(group)` | Requires these items to be side by side, in any order. It returns nothing, and the group is the last in `groups()`. It fails with `:conflict` if they can't be, or with `:unknown_item(position)`. |
+| `add_group(group)` | Requires these items to be side by side, in any order. It fails with `:conflict` if they can't be, or with `:unknown_item(position)`. It returns nothing, but an accepted group is the last in `groups()`. |
 | `add_named_group(name, group)` | Does the same under a name, and returns the group's number. A name is any text, compared exactly. If a standing group has it, this fails with `NameInUse`, ahead of any other refusal. |
 | `groups()` | Lists the standing groups by rising number. Each is a `StandingGroup` with a `number`, an optional `name`, and its `members`, once each and in the order of your list. |
 | `remove_group(number)`, `remove_named_group(name)` | Removes a standing group and frees its name, or fails with `NoSuchGroup`. |
